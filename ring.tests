@@ -1,0 +1,65 @@
+fn Ring.held(self) -> List<List<u8>> { @reader().map(((front, back)) => concat([front, back])) }
+
+fn ring_of(capacity: Capacity, records: [Str]) -> Ring {
+  var ring = Ring.new(capacity)
+  for record in records { ring.push(record) }
+  ring
+}
+
+fn Ring.texts(self) -> List<Text> { @held().map(record => record.utf8_lossy()) }
+
+expect ring_of(16, []).texts() == []
+expect ring_of(16, ["", "", ""]).texts() == ["", "", ""]
+
+test "a ring that's exactly full has lost nothing" {
+  expect ring_of(16, ["abc", "defgh"]).texts() == ["abc", "defgh"]
+}
+
+test "one byte too many pushes out the whole of the oldest record" {
+  expect ring_of(16, ["abc", "defghi"]).texts() == ["defghi"]
+}
+
+test "a long record pushes out several short ones, and no more than it needs" {
+  expect ring_of(20, ["a", "b", "c", "d", "0123456789a"]).texts() == ["d", "0123456789a"]
+}
+
+test "a record that meets the end of the ring comes in two parts" {
+  ring = ring_of(16, ["abcd", "012345"])
+  (front, back) = try ring.reader().first()
+  expect front == "0123".bytes and back == "45".bytes
+}
+
+// Bytes that differ from one record to the next, and from one position to the next.
+fn sample(number: Int, size: Size) -> List<u8> {
+  List.filled_by(size, i => u8((number * 89 + i) % 251))
+}
+
+test "the end of the ring can fall anywhere in any three frames" {
+  for capacity in 4..=16 {
+    for head in 0..capacity {
+      for a in 0..=capacity - 4 {
+        for b in 0..=capacity - 4 {
+          for c in 0..=capacity - 4 { check_three(capacity, head, [a, b, c]) }
+        }
+      }
+    }
+  }
+}
+
+fn check_three(capacity: Capacity, head: Size, sizes: [Int]) {
+  var ring = Ring { ..Ring.new(capacity), head }, expected = List<List<u8>>()
+  for number, size in sizes {
+    ring.push(sample(number, size))
+    expected.push(sample(number, size))
+    while expected.sum(record => 4 + record.size) > capacity { _ = expected.remove(0) }
+    expect ring.held() == expected
+  }
+}
+
+test "a link that needs three bytes can be cut after any of them" {
+  capacity = 200_000
+  var ring = Ring { ..Ring.new(capacity), head: capacity - 10 - each(0..=4) }
+  records = [sample(0, 6), sample(1, 0x01_02_03), sample(2, 9)]
+  for record in records { ring.push(record) }
+  expect ring.held() == records
+}
