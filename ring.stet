@@ -83,7 +83,7 @@ pub fn Ring.reader(self) -> Reader {
   oldest
 }
 
-Reader is Iterator {
+pub Reader is Iterator {
   // Returns a record in two parts. The second is empty unless the end of the ring cuts the record.
   fn next(edit self) -> ([u8], [u8])? {
     if @remaining == 0 { return none }
