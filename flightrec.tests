@@ -5,20 +5,20 @@ fn Recorder.offer(edit self, records: [Str]) -> List<Outcome> {
 fn Recorder.texts(self) -> List<Text> { @records().map(record => record.bytes().utf8_lossy()) }
 
 test "a new recorder holds nothing" {
-  recorder = Recorder.new(64)
+  recorder = Recorder.new(64, percent_after: 50)
   expect recorder.texts() == []
   expect recorder.counts() == Counts { offered: 0, held: 0, overwritten: 0, refused: 0 }
 }
 
 test "the oldest records are overwritten, and counted" {
-  var recorder = Recorder.new(20)
+  var recorder = Recorder.new(20, percent_after: 50)
   expect recorder.offer(["one", "two", "three", "four"]).all(outcome => outcome is :stored)
   expect recorder.texts() == ["three", "four"]
   expect recorder.counts() == Counts { offered: 4, held: 2, overwritten: 2, refused: 0 }
 }
 
 test "a record may fill the ring, and a longer one is refused at no cost to the others" {
-  var recorder = Recorder.new(10)
+  var recorder = Recorder.new(10, percent_after: 50)
   expect recorder.max_record_size() == 6
   expect recorder.offer(["a", "123456", "1234567"]) == [:stored, :stored, :too_large]
   expect recorder.texts() == ["123456"]
@@ -26,9 +26,72 @@ test "a record may fill the ring, and a longer one is refused at no cost to the 
 }
 
 test "a record that's cut by the end of the ring reads back whole" {
-  var recorder = Recorder.new(16)
+  var recorder = Recorder.new(16, percent_after: 50)
   _ = recorder.offer(["lift", "brakes"])
   record = try recorder.records().first()
   expect record.size() == 6 and record.bytes() == "brakes".bytes
   expect record.parts().0 == "brak".bytes and record.parts().1 == "es".bytes
+}
+
+fn Recorder.texts_after_trigger(self) -> List<Text> {
+  @records().filter(record => record.is_after_trigger).map(record => record.bytes().utf8_lossy())
+}
+
+test "a trigger keeps the moments on both sides of it" {
+  var recorder = Recorder.new(40, percent_after: 40)
+  _ = recorder.offer(["lift", "peak", "drop", "loop", "turn"])
+  expect recorder.trigger() and recorder.phase == :triggered and recorder.share_left == 16
+  expect recorder.offer(["skid", "halt", "idle"]) == [:stored, :stored, :too_late]
+  expect recorder.texts() == ["drop", "loop", "turn", "skid", "halt"]
+  expect recorder.texts_after_trigger() == ["skid", "halt"]
+  expect recorder.counts() == Counts { offered: 8, held: 5, overwritten: 2, refused: 1 }
+}
+
+test "the ring freezes as soon as not even an empty record would fit in the share" {
+  var recorder = Recorder.new(100, percent_after: 11)
+  _ = recorder.trigger()
+  expect recorder.append("abc") == :stored and recorder.phase == :triggered
+  expect recorder.append("") == :stored and recorder.phase == :frozen
+}
+
+test "with no share, a trigger freezes the ring at once" {
+  var recorder = Recorder.new(100, percent_after: 0)
+  _ = recorder.append("loop")
+  expect recorder.trigger() and recorder.phase == :frozen
+  expect recorder.texts() == ["loop"]
+}
+
+test "a record that overruns the share freezes the ring, and no shorter one follows it" {
+  var recorder = Recorder.new(100, percent_after: 20)
+  _ = recorder.trigger()
+  expect recorder.offer(["skid", "a long report", "halt"]) == [:stored, :too_late, :too_late]
+  expect recorder.phase == :frozen and recorder.texts() == ["skid"]
+}
+
+test "a record that could never fit in the ring doesn't end the recording" {
+  var recorder = Recorder.new(20, percent_after: 50)
+  _ = recorder.trigger()
+  expect recorder.offer(["a report that is far too long", "halt"]) == [:too_large, :stored]
+}
+
+test "a second trigger neither renews the share nor moves the mark" {
+  var recorder = Recorder.new(100, percent_after: 16)
+  _ = recorder.trigger()
+  _ = recorder.append("skid")
+  expect not recorder.trigger()
+  expect recorder.offer(["halt", "idle"]) == [:stored, :too_late]
+  expect recorder.texts_after_trigger() == ["skid", "halt"]
+}
+
+test "a ring that's frozen by hand is proof against writes and triggers" {
+  var recorder = Recorder.new(100, percent_after: 50)
+  _ = recorder.append("loop")
+  was_triggered = each(false, true) and recorder.trigger()
+  _ = recorder.append("skid")
+  recorder.freeze()
+
+  expect not recorder.trigger()
+  expect recorder.offer(["", "idle"]) == [:too_late, :too_late]
+  expect recorder.phase == :frozen and recorder.texts() == ["loop", "skid"]
+  expect recorder.texts_after_trigger().size == if was_triggered { 1 } else { 0 }
 }

@@ -1,16 +1,26 @@
 // Compares the recorder with a plain list of records, which is written from the spec and the README
 // and calls nothing of the package's.
-import flightrec { Counts, Outcome, Recorder }
+import flightrec { Counts, Outcome, Percent, Phase, Recorder }
+import random
+
+type Entry { bytes: List<u8>, is_after_trigger: Bool }
 
 type Model {
   capacity: Int,
-  held: List<List<u8>> = [],
+  percent_after: Int,
+  phase: Phase = :armed,
+  held: List<Entry> = [],
   offered: Int = 0,
   overwritten: Int = 0,
   refused: Int = 0,
 }
 
 fn space_for(record: [u8]) -> Int { record.size + 4 }
+
+fn Model.fits_in_share(self, record: [u8]) -> Bool {
+  used = @held.filter(entry => entry.is_after_trigger).sum(entry => space_for(entry.bytes))
+  (used + space_for(record)) * 100 <= @capacity * @percent_after
+}
 
 fn Model.append(edit self, record: [u8]) -> Outcome {
   @offered += 1
@@ -19,17 +29,53 @@ fn Model.append(edit self, record: [u8]) -> Outcome {
     return :too_large
   }
 
-  @held.push(record)
-  while @held.sum(each_record => space_for(each_record)) > @capacity {
+  if @phase is :triggered and not @fits_in_share(record) { @phase = :frozen }
+  if @phase is :frozen {
+    @refused += 1
+    return :too_late
+  }
+
+  @held.push(Entry { bytes: record, is_after_trigger: @phase is :triggered })
+  while @held.sum(entry => space_for(entry.bytes)) > @capacity {
     _ = @held.remove(0)
     @overwritten += 1
   }
 
+  if @phase is :triggered and not @fits_in_share([]) { @phase = :frozen }
   :stored
 }
 
+fn Model.trigger(edit self) -> Bool {
+  if @phase is not :armed { return false }
+  @phase = if @fits_in_share([]) { :triggered } else { :frozen }
+  true
+}
+
+type Step = append(List<u8>) | trigger | freeze
+
+fn check_steps(capacity: Int, percent_after: Percent, steps: [Step]) {
+  var recorder = Recorder.new(capacity, percent_after), model = Model { capacity, percent_after }
+  for step in steps {
+    match step {
+      :append(record) => expect recorder.append(record) == model.append(record)
+      :trigger => expect recorder.trigger() == model.trigger()
+      :freeze => {
+        recorder.freeze()
+        model.phase = :frozen
+      }
+    }
+
+    expect_same(recorder, model)
+  }
+}
+
 fn expect_same(recorder: Recorder, model: Model) {
-  expect recorder.records().map(record => record.bytes()) == model.held
+  held = recorder.records().map(record => {
+    Entry { bytes: record.bytes(), is_after_trigger: record.is_after_trigger }
+  })
+
+  expect held == model.held
+  expect recorder.phase == model.phase
   expect recorder.counts() == Counts {
     offered: model.offered,
     held: model.held.size,
@@ -41,9 +87,28 @@ fn expect_same(recorder: Recorder, model: Model) {
 type SmallCapacity = Int where 4 <= it <= 100
 
 test "the recorder agrees with a plain list" (capacity: SmallCapacity, records: List<List<u8>>) {
-  var recorder = Recorder.new(capacity), model = Model { capacity }
-  for record in records {
-    expect recorder.append(record) == model.append(record)
-    expect_same(recorder, model)
+  check_steps(capacity, 50, records.map(record => Step.append(record)))
+}
+
+test "they agree for any order of calls" (
+  capacity: SmallCapacity,
+  share: Percent,
+  steps: List<Step>,
+) {
+  check_steps(capacity, share, steps)
+}
+
+// Generated steps tend to freeze the ring before it has gone round, so these runs put that off.
+test "they agree when the trigger comes after many laps" {
+  var rng = random.new(u64(each(0..200)))
+  capacity = rng.between(4, 1000)
+  trigger_at = rng.between(50, 150)
+  var steps = List<Step>()
+  for at in 0..200 {
+    if at >= trigger_at and (at - trigger_at) % 7 == 0 { steps.push(:trigger) }
+    longest = if rng.chance(0.05) { capacity } else { capacity / 10 }
+    steps.push(:append(rng.bytes(rng.between(0, longest))))
   }
+
+  check_steps(capacity, rng.between(0, 100), steps)
 }
