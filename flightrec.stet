@@ -3,6 +3,8 @@
 
 pub module
 
+must only panic explicitly
+
 import ./ring { Ring }
 
 // The bytes that each record takes up in the ring, beyond its own.
@@ -21,10 +23,30 @@ pub type Recorder {
   pub readonly phase: Phase = :armed,
   // The bytes that may still be written after a trigger, including each record's overhead.
   pub readonly share_left: Size,
-  stored_before_trigger: Int? = none,
-  too_large: Int = 0,
-  too_late: Int = 0,
-} where too_large >= 0, too_late >= 0
+  pub readonly offered: Int = 0,
+  pub readonly refused: Int = 0,
+  stored_after_trigger: Int = 0,
+}
+  claim @offered == @ring.pushed + @refused and @refused >= 0
+
+  // Nothing thaws a frozen ring, changes a byte of it or moves the mark of its trigger.
+  claim every pub method {
+    if old @phase is :frozen {
+      @phase is :frozen
+        and identical(@ring, old @ring)
+        and @stored_after_trigger == old @stored_after_trigger
+    }
+  }
+
+  // Nothing renews the share after a trigger.
+  claim every pub method {
+    if old @phase is not :armed { @phase is not :armed and @share_left <= old @share_left }
+  }
+
+  // Only `append` changes the records or their counts.
+  claim every pub method except [append] {
+    identical(@ring, old @ring) and @refused == old @refused and @share_left == old @share_left
+  }
 
 // What became of a record that was offered.
 pub type Outcome =
@@ -38,6 +60,10 @@ pub data Counts { offered: Int, held: Int, overwritten: Int, refused: Int }
 // Allocates the ring, which is all the memory that the recorder will ever use. `percent_after` is
 // the share of the ring that recording may go on to fill after a trigger.
 pub fn Recorder.new(capacity: Capacity, percent_after: Percent) -> Recorder {
+  claim result.phase is :armed and result.offered == 0 and result.refused == 0
+  claim result.max_record_size() == capacity - 4
+  claim result.share_left * 100 <= capacity * percent_after < (result.share_left + 1) * 100
+
   Recorder { ring: Ring.new(capacity), share_left: capacity * percent_after / 100 }
 }
 
@@ -46,40 +72,66 @@ pub fn Recorder.max_record_size(self) -> Size { @ring.capacity() - record_overhe
 // Copies a record into the ring, pushing out as many of the oldest as it needs room for. A record
 // that's refused is counted, and pushes out nothing.
 pub fn Recorder.append(edit self, record: [u8]) -> Outcome {
-  if record.size > @max_record_size() {
-    @too_large += 1
-    return :too_large
+  claim never allocates
+  claim terminates
+
+  spec space = record.size + 4
+  claim (result is :too_large) == (space > @ring.capacity())
+  claim (result is :stored)
+    == (space <= @ring.capacity() and match old @phase {
+      :armed => true
+      :triggered => space <= old @share_left
+      :frozen => false
+    })
+
+  // The record is counted exactly once, and a refusal costs no other record.
+  claim @offered == old @offered + 1
+  claim if result is :stored {
+    @refused == old @refused
+  } else {
+    @refused == old @refused + 1 and identical(@ring, old @ring)
   }
 
-  if @phase is not :armed and not @spend_share(record_overhead + record.size) {
-    @too_late += 1
+  // The share pays for all that's stored after a trigger, and for nothing else.
+  claim @share_left
+    == old @share_left - if result is :stored and old @phase is :triggered { space } else { 0 }
+  claim if old @phase is :armed { @phase is :armed }
+  claim if result is :too_late { @phase is :frozen }
+
+  outcome = @admit(record.size)
+  if outcome is :stored { @ring.push(record) } else { @refused += 1 }
+  @offered += 1
+  outcome
+}
+
+// Decides whether a record is stored, and if it comes after a trigger, charges it to the share.
+fn Recorder.admit(edit self, record_size: Size) -> Outcome {
+  if record_size > @max_record_size() { return :too_large }
+  if @phase is :armed { return :stored }
+
+  space = record_overhead + record_size
+  if @phase is :frozen or space > @share_left {
+    // Otherwise shorter records could follow this one, and hide the gap.
+    @freeze()
     return :too_late
   }
 
-  @ring.push(record)
-  :stored
-}
-
-// Returns whether the share had that much left. If it didn't, the ring freezes, so that shorter
-// records can't follow and hide the gap.
-fn Recorder.spend_share(edit self, space: Size) -> Bool {
-  if @phase is :frozen or space > @share_left {
-    @freeze()
-    return false
-  }
-
   @share_left -= space
+  @stored_after_trigger += 1
   @freeze_if_share_is_spent()
-  true
+  :stored
 }
 
 // Lets recording run on for the share that was given to `new`, and then freezes the ring. Returns
 // false, and changes nothing, if the recorder was already triggered or frozen.
 pub fn Recorder.trigger(edit self) -> Bool {
+  claim never allocates
+  claim result == (old @phase is :armed) and @phase is not :armed
+  claim if not result { identical(self, old self) }
+
   if @phase is not :armed { return false }
 
   @phase = :triggered
-  @stored_before_trigger = @ring.pushed
   @freeze_if_share_is_spent()
   true
 }
@@ -89,19 +141,25 @@ fn Recorder.freeze_if_share_is_spent(edit self) {
 }
 
 // Freezes the ring now, as when the ride has gone quiet before its share was used up.
-pub fn Recorder.freeze(edit self) { @phase = :frozen }
+pub fn Recorder.freeze(edit self) {
+  claim @phase is :frozen
+
+  @phase = :frozen
+}
 
 // Visits every record that's held, so keep it out of the control loop.
 pub fn Recorder.counts(self) -> Counts {
+  claim result.offered == result.held + result.overwritten + result.refused
+  claim result.held >= 0 and result.overwritten >= 0
+  claim result.offered == @offered and result.refused == @refused
+
   held = @ring.reader().remaining
-  refused = @too_large + @too_late
-  Counts { offered: @ring.pushed + refused, held, overwritten: @ring.pushed - held, refused }
+  Counts { offered: @offered, held, overwritten: @ring.pushed - held, refused: @refused }
 }
 
 // Returns the records that are held, oldest first, without copying them.
 pub fn Recorder.records(self) -> Records {
-  after_trigger = if @stored_before_trigger is some(before) { @ring.pushed - before } else { 0 }
-  Records { reader: @ring.reader(), after_trigger }
+  Records { reader: @ring.reader(), after_trigger: @stored_after_trigger }
 }
 
 // The last `after_trigger` of the reader's records were stored after the trigger.

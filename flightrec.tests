@@ -95,3 +95,20 @@ test "a ring that's frozen by hand is proof against writes and triggers" {
   expect recorder.phase == :frozen and recorder.texts() == ["loop", "skid"]
   expect recorder.texts_after_trigger().size == if was_triggered { 1 } else { 0 }
 }
+
+test "whatever follows a trigger, the rest of the ring keeps what led up to it" (
+  percent_after: Percent,
+  aftermath: List<List<u8>>,
+) {
+  // Each of these records takes up one percent of the ring.
+  lead_up = List.filled_by(250, i => "{i.zero_pad(3)}")
+  var recorder = Recorder.new(700, percent_after)
+  for record in lead_up { _ = recorder.append(record) }
+  for record in aftermath {
+    _ = recorder.trigger()
+    _ = recorder.append(record)
+  }
+
+  kept = recorder.texts().first_items(recorder.counts().held - recorder.texts_after_trigger().size)
+  expect kept.size >= 100 - percent_after and kept == lead_up.last_items(kept.size)
+}
