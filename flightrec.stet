@@ -29,6 +29,8 @@ pub type Recorder {
 }
   claim @offered == @ring.pushed + @refused and @refused >= 0
 
+  claim every pub method { @ring.capacity() == (old @ring).capacity() }
+
   // Nothing thaws a frozen ring, changes a byte of it or moves the mark of its trigger.
   claim every pub method {
     if old @phase is :frozen {
@@ -95,8 +97,13 @@ pub fn Recorder.append(edit self, record: [u8]) -> Outcome {
   // The share pays for all that's stored after a trigger, and for nothing else.
   claim @share_left
     == old @share_left - if result is :stored and old @phase is :triggered { space } else { 0 }
-  claim if old @phase is :armed { @phase is :armed }
-  claim if result is :too_late { @phase is :frozen }
+
+  // The ring freezes when the share runs out, and no sooner.
+  claim @phase == match result {
+    :stored if old @phase is :triggered and @share_left < 4 => Phase.frozen
+    :stored | :too_large => old @phase
+    :too_late => Phase.frozen
+  }
 
   outcome = @admit(record.size)
   if outcome is :stored { @ring.push(record) } else { @refused += 1 }
@@ -126,8 +133,12 @@ fn Recorder.admit(edit self, record_size: Size) -> Outcome {
 // false, and changes nothing, if the recorder was already triggered or frozen.
 pub fn Recorder.trigger(edit self) -> Bool {
   claim never allocates
-  claim result == (old @phase is :armed) and @phase is not :armed
-  claim if not result { identical(self, old self) }
+  claim result == (old @phase is :armed)
+  claim if result {
+    @phase == if @share_left < 4 { Phase.frozen } else { Phase.triggered }
+  } else {
+    identical(self, old self)
+  }
 
   if @phase is not :armed { return false }
 
