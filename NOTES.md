@@ -20,3 +20,12 @@
    come, so the rest is left for what led up to the stop.
 5. Once the ring is frozen, later writes and triggers can't disturb its contents.
 6. Appending allocates nothing, and stays quick over tens of millions of records.
+
+## Other rules
+
+- Records may be empty.
+- The share is rounded down to whole bytes. At 100%, the run-on may overwrite all that came before
+  the trigger.
+- A frozen recorder can't be rearmed. To record again, make a new one.
+- Records that are offered to a frozen recorder still add to `offered` and `refused`.
+- A recorder has one owner and no lock, so a program with several writers has to take turns.
