@@ -13,13 +13,16 @@ pub const record_overhead = ring.link_size
 // The size of the ring in bytes, from 4 to 4 GiB.
 pub type Capacity = ring.Capacity
 
+// Smaller sectors make counting quicker, but take `append` off its fast path more often.
+const sector_size = 32 << 10
+
 pub type Percent = Int where 0 <= it <= 100
 
 // A recorder only ever moves from left to right through these.
 pub type Phase = armed | triggered | frozen
 
 pub type Recorder {
-  ring: Ring,
+  ring: Ring<sector_size>,
   pub readonly phase: Phase = :armed,
   // The bytes that may still be written after a trigger, including each record's overhead.
   pub readonly share_left: Size,
@@ -27,7 +30,7 @@ pub type Recorder {
   pub readonly refused: Int = 0,
   stored_after_trigger: Int = 0,
 }
-  claim @offered == @ring.pushed + @refused and @refused >= 0
+  claim @offered == @ring.pushed() + @refused and @refused >= 0
 
   claim every pub method { @ring.capacity() == (old @ring).capacity() }
 
@@ -66,7 +69,7 @@ pub fn Recorder.new(capacity: Capacity, percent_after: Percent) -> Recorder {
   claim result.max_record_size() == capacity - 4
   claim result.share_left * 100 <= capacity * percent_after < (result.share_left + 1) * 100
 
-  Recorder { ring: Ring.new(capacity), share_left: capacity * percent_after / 100 }
+  Recorder { ring: Ring<sector_size>.new(capacity), share_left: capacity * percent_after / 100 }
 }
 
 pub fn Recorder.max_record_size(self) -> Size { @ring.capacity() - record_overhead }
@@ -78,8 +81,8 @@ pub fn Recorder.append(edit self, record: [u8]) -> Outcome {
   claim terminates
 
   spec space = record.size + 4
-  claim (result is :too_large) == (space > @ring.capacity())
-  claim (result is :stored)
+  tested claim (result is :too_large) == (space > @ring.capacity())
+  tested claim (result is :stored)
     == (space <= @ring.capacity() and match old @phase {
       :armed => true
       :triggered => space <= old @share_left
@@ -87,19 +90,19 @@ pub fn Recorder.append(edit self, record: [u8]) -> Outcome {
     })
 
   // The record is counted exactly once, and a refusal costs no other record.
-  claim @offered == old @offered + 1
-  claim if result is :stored {
+  tested claim @offered == old @offered + 1
+  tested claim if result is :stored {
     @refused == old @refused
   } else {
     @refused == old @refused + 1 and identical(@ring, old @ring)
   }
 
   // The share pays for all that's stored after a trigger, and for nothing else.
-  claim @share_left
+  tested claim @share_left
     == old @share_left - if result is :stored and old @phase is :triggered { space } else { 0 }
 
   // The ring freezes when the share runs out, and no sooner.
-  claim @phase == match result {
+  tested claim @phase == match result {
     :stored if old @phase is :triggered and @share_left < 4 => Phase.frozen
     :stored | :too_large => old @phase
     :too_late => Phase.frozen
@@ -158,14 +161,14 @@ pub fn Recorder.freeze(edit self) {
   @phase = :frozen
 }
 
-// Visits every record that's held, so keep it out of the control loop.
+// Visits at most 32 KiB of the ring, however large that is.
 pub fn Recorder.counts(self) -> Counts {
-  claim result.offered == result.held + result.overwritten + result.refused
-  claim result.held >= 0 and result.overwritten >= 0
-  claim result.offered == @offered and result.refused == @refused
+  tested claim result.offered == result.held + result.overwritten + result.refused
+  tested claim result.held >= 0 and result.overwritten >= 0
+  tested claim result.offered == @offered and result.refused == @refused
 
   held = @ring.reader().remaining
-  Counts { offered: @offered, held, overwritten: @ring.pushed - held, refused: @refused }
+  Counts { offered: @offered, held, overwritten: @ring.pushed() - held, refused: @refused }
 }
 
 // Returns the records that are held, oldest first, without copying them.

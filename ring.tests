@@ -1,9 +1,19 @@
+import random
+
 fn Ring.held(self) -> List<List<u8>> { @reader().map(((front, back)) => concat([front, back])) }
 
-fn ring_of(capacity: Capacity, records: [Str]) -> Ring {
-  var ring = Ring.new(capacity)
+fn ring_of(capacity: Capacity, records: [Str]) -> Ring<8> {
+  var ring = Ring<8>.new(capacity)
   for record in records { ring.push(record) }
   ring
+}
+
+// An empty ring whose first frame will start at `at`.
+fn Ring.starting_at(capacity: Capacity, at: Size) -> Ring<sector_size> {
+  ring = Ring<sector_size>.new(capacity)
+  head = Position { at: u32(at) }
+  sector_end = min((at / sector_size + 1) * sector_size, capacity)
+  Ring { ..ring, head, sector_end, checkpoints: ring.checkpoints.map(_ => head) }
 }
 
 fn Ring.texts(self) -> List<Text> { @held().map(record => record.utf8_lossy()) }
@@ -46,19 +56,38 @@ test "the end of the ring can fall anywhere in any three frames" {
   }
 }
 
-fn check_three(capacity: Capacity, head: Size, sizes: [Int]) {
-  var ring = Ring { ..Ring.new(capacity), head }, expected = List<List<u8>>()
+// Pushes records of these sizes, and compares the ring with a plain list after each.
+fn Ring.check(take self, sizes: [Int]) {
+  var ring = self, expected = List<List<u8>>()
   for number, size in sizes {
     ring.push(sample(number, size))
     expected.push(sample(number, size))
-    while expected.sum(record => 4 + record.size) > capacity { _ = expected.remove(0) }
+    while expected.sum(record => 4 + record.size) > ring.capacity() { _ = expected.remove(0) }
     expect ring.held() == expected
   }
 }
 
+fn check_three(capacity: Capacity, head: Size, sizes: [Int]) {
+  Ring<16>.starting_at(capacity, head).check(sizes)
+  Ring<5>.starting_at(capacity, head).check(sizes)
+}
+
+test "the oldest record is found over many laps, whatever the size of a sector" {
+  var rng = random.new(u64(each(0..100)))
+  capacity = rng.between(4, 600)
+  sizes = List.filled_by(150, _ => {
+    rng.between(0, if rng.chance(0.05) { capacity - 4 } else { (capacity - 4) / 10 })
+  })
+
+  Ring<1>.new(capacity).check(sizes)
+  Ring<7>.new(capacity).check(sizes)
+  Ring<64>.new(capacity).check(sizes)
+  Ring<300>.new(capacity).check(sizes)
+}
+
 test "a link that needs three bytes can be cut after any of them" {
   capacity = 200_000
-  var ring = Ring { ..Ring.new(capacity), head: capacity - 10 - each(0..=4) }
+  var ring = Ring<4096>.starting_at(capacity, capacity - 10 - each(0..=4))
   records = [sample(0, 6), sample(1, 0x01_02_03), sample(2, 9)]
   for record in records { ring.push(record) }
   expect ring.held() == records

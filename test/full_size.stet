@@ -1,5 +1,5 @@
-// Passes 50 million records through a ring of 4 MiB, triggers it, and checks every byte that
-// survives. It prints how long the work took, so it's also the benchmark.
+// Passes 50 million records through a ring of 4 MiB, triggers it, and checks the counts along the
+// way and every byte that survives.
 import flightrec { Counts, Recorder }
 import random
 
@@ -8,10 +8,11 @@ const percent_after = 25
 const share = 1 << 20
 const before_trigger = 50_000_000
 const after_trigger = 1_000_000
+const between_counts = 100_000
 
 // There are too many sizes for the processor to learn their order.
 const pattern_size = 1 << 16
-const longest = 2000
+const longest = 4000
 
 // Stands for an endless list of records, any of which can be looked up again by its number.
 type Traffic { sizes: List<u16>, noise: List<u8> }
@@ -21,9 +22,8 @@ fn Traffic.new() -> Traffic {
   var rng = random.new(1)
   sizes = List.filled_by(pattern_size, _ => u16(match rng.below(200) {
     0 => rng.between(200, longest)
-    1..=19 => 40
-    20..=59 => 20
-    else => 12
+    1..=20 => rng.between(33, 260)
+    else => rng.between(0, 40)
   }))
 
   Traffic { sizes, noise: rng.bytes(4099 + longest) }
@@ -44,13 +44,23 @@ fn Traffic.survivors(self) -> (Int, Int) {
     end += 1
   }
 
-  var first = before_trigger
-  while used + @space(first - 1) <= capacity {
+  (@oldest_held(end), end)
+}
+
+// The number of the oldest record that's held, once those before `end` have been stored.
+fn Traffic.oldest_held(self, end: Size) -> Int {
+  var first = end, used = 0
+  while first > 0 and used + @space(first - 1) <= capacity {
     first -= 1
     used += @space(first)
   }
 
-  (first, end)
+  first
+}
+
+fn check_counts(recorder: Recorder, offered: Int, first: Int, end: Int) {
+  expected = Counts { offered, held: end - first, overwritten: first, refused: offered - end }
+  if recorder.counts() != expected { panic("{recorder.counts()} should be {expected}") }
 }
 
 fn check(recorder: Recorder, traffic: Traffic) {
@@ -64,31 +74,26 @@ fn check(recorder: Recorder, traffic: Traffic) {
 
   if number != end { panic("the records stop at {number}, and not at {end}") }
 
-  offered = before_trigger + after_trigger
-  expected = Counts { offered, held: end - first, overwritten: first, refused: offered - end }
-  if recorder.counts() != expected { panic("{recorder.counts()} should be {expected}") }
+  check_counts(recorder, before_trigger + after_trigger, first, end)
 }
 
 fn main() {
   traffic = Traffic.new()
   var recorder = Recorder.new(capacity, percent_after)
 
-  start = Clock.monotonic()
-  for number in 0..before_trigger { _ = recorder.append(traffic.record(number)) }
-  appending = Clock.monotonic() - start
+  for number in 0..before_trigger {
+    if number % between_counts == 0 {
+      check_counts(recorder, number, traffic.oldest_held(number), number)
+    }
+
+    _ = recorder.append(traffic.record(number))
+  }
 
   for number in before_trigger..before_trigger + after_trigger {
     _ = recorder.trigger()
     _ = recorder.append(traffic.record(number))
   }
 
-  frozen_at = Clock.monotonic()
-  held = recorder.counts().held
-  counting = Clock.monotonic() - frozen_at
-
   check(recorder, traffic)
-  nanoseconds = F64(appending.micros()) * 1000.0 / F64(before_trigger)
-  Console.print("Appended {before_trigger.with_commas()} records in {appending}.")
-  Console.print("That's {nanoseconds.to_fixed(1)} ns each.")
-  Console.print("Counted the {held.with_commas()} survivors in {counting}, and all were intact.")
+  Console.print("All {recorder.counts().held.with_commas()} survivors were intact.")
 }

@@ -3,13 +3,15 @@
 import flightrec { Counts, Outcome, Percent, Phase, Recorder }
 import random
 
-type Entry { bytes: List<u8>, is_after_trigger: Bool }
+// `before_end` is how much of the record comes before the end of the ring cuts it.
+type Entry { bytes: List<u8>, before_end: Int, is_after_trigger: Bool }
 
 type Model {
   capacity: Int,
   percent_after: Int,
   phase: Phase = :armed,
   held: List<Entry> = [],
+  bytes_written: Int = 0,
   offered: Int = 0,
   overwritten: Int = 0,
   refused: Int = 0,
@@ -35,7 +37,9 @@ fn Model.append(edit self, record: [u8]) -> Outcome {
     return :too_late
   }
 
-  @held.push(Entry { bytes: record, is_after_trigger: @phase is :triggered })
+  before_end = min(record.size, @capacity - (@bytes_written + 4) % @capacity)
+  @bytes_written += space_for(record)
+  @held.push(Entry { bytes: record, before_end, is_after_trigger: @phase is :triggered })
   while @held.sum(entry => space_for(entry.bytes)) > @capacity {
     _ = @held.remove(0)
     @overwritten += 1
@@ -71,7 +75,8 @@ fn check_steps(capacity: Int, percent_after: Percent, steps: [Step]) {
 
 fn expect_same(recorder: Recorder, model: Model) {
   held = recorder.records().map(record => {
-    Entry { bytes: record.bytes(), is_after_trigger: record.is_after_trigger }
+    before_end = record.parts().0.size
+    Entry { bytes: record.bytes(), before_end, is_after_trigger: record.is_after_trigger }
   })
 
   expect held == model.held
@@ -111,4 +116,18 @@ test "they agree when the trigger comes after many laps" {
   }
 
   check_steps(capacity, rng.between(0, 100), steps)
+}
+
+// Large rings are divided into sectors of 32 KiB, which these records fall short of, fill and span.
+test "they agree in rings of several sectors" {
+  capacity = each(32_768, 32_769, 65_536, 100_000)
+  var rng = random.new(u64(capacity))
+  var steps = List<Step>()
+  for at in 0..120 {
+    if at == 100 { steps.push(:trigger) }
+    longest = if rng.chance(0.05) { capacity } else if rng.chance(0.5) { 12_000 } else { 300 }
+    steps.push(:append(rng.bytes(rng.between(0, longest))))
+  }
+
+  check_steps(capacity, 50, steps)
 }
