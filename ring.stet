@@ -14,6 +14,8 @@
 // the sector, the checkpoint is still ahead of it, so every frame from there on is whole. A reader
 // walks back from that, through at most one sector.
 
+import ./copying { copy_record }
+
 pub const link_size = 4
 
 // A ring has room for at least an empty record, and any record that fits has a size that a link
@@ -67,7 +69,7 @@ pub fn Ring.push(edit self, record: [u8]) {
 
   size = u32(record.size)
   @bytes.store_le32(at, size ^ @head.previous_size)
-  @bytes[at + link_size..end].copy_from(record)
+  copy_record(edit @bytes[at + link_size..end], record)
   @head = Position { at: u32(end), previous_size: size, number: @head.number + 1 }
 }
 
