@@ -4,16 +4,19 @@
 // wrong so often that they cost more than the copying. Here a whole range of sizes shares one fixed
 // run of moves, which overlap more when the record is shorter.
 
+import hint
+
 // Does the same as `to.copy_from(from)`.
 pub inline fn copy_record(edit to: [u8], from: [u8]) {
   require to.size == from.size
   tested claim to == from
 
-  if 8 <= from.size <= 32 {
+  if (8 <= from.size) & (from.size <= 32) {
     copy_brief(edit to, from)
   } else if 32 < from.size <= 256 {
     copy_medium(edit to, from)
   } else {
+    hint.cold_path()
     to.copy_from(from)
   }
 }

@@ -5,6 +5,7 @@ pub module
 
 must only panic explicitly
 
+import hint
 import ./ring { Ring }
 
 // The bytes that each record takes up in the ring, beyond its own.
@@ -30,7 +31,7 @@ pub type Recorder {
   pub readonly refused: Int = 0,
   stored_after_trigger: Int = 0,
 }
-  claim @offered == @ring.pushed() + @refused and @refused >= 0
+  claim 0 <= @refused <= @offered
 
   claim every pub method { @ring.capacity() == (old @ring).capacity() }
 
@@ -39,6 +40,7 @@ pub type Recorder {
     if old @phase is :frozen {
       @phase is :frozen
         and identical(@ring, old @ring)
+        and @stored() == (old self).stored()
         and @stored_after_trigger == old @stored_after_trigger
     }
   }
@@ -50,7 +52,10 @@ pub type Recorder {
 
   // Only `append` changes the records or their counts.
   claim every pub method except [append] {
-    identical(@ring, old @ring) and @refused == old @refused and @share_left == old @share_left
+    identical(@ring, old @ring)
+      and @offered == old @offered
+      and @refused == old @refused
+      and @share_left == old @share_left
   }
 
 // What became of a record that was offered.
@@ -74,9 +79,12 @@ pub fn Recorder.new(capacity: Capacity, percent_after: Percent) -> Recorder {
 
 pub fn Recorder.max_record_size(self) -> Size { @ring.capacity() - record_overhead }
 
+// How many records have ever been stored, whether or not they're still held.
+fn Recorder.stored(self) -> Int { @offered - @refused }
+
 // Copies a record into the ring, pushing out as many of the oldest as it needs room for. A record
 // that's refused is counted, and pushes out nothing.
-pub fn Recorder.append(edit self, record: [u8]) -> Outcome {
+pub inline fn Recorder.append(edit self, record: [u8]) -> Outcome {
   claim never allocates
   claim terminates
 
@@ -108,14 +116,21 @@ pub fn Recorder.append(edit self, record: [u8]) -> Outcome {
     :too_late => Phase.frozen
   }
 
+  if @phase is :armed and @ring.try_push(record) {
+    @offered += 1
+    return :stored
+  }
+
+  // The methods that this calls are all inlined, so a caller's loop can keep self in registers.
+  hint.cold_path()
   outcome = @admit(record.size)
-  if outcome is :stored { @ring.push(record) } else { @refused += 1 }
+  if outcome is :stored { @ring.push(record, @stored()) } else { @refused += 1 }
   @offered += 1
   outcome
 }
 
 // Decides whether a record is stored, and if it comes after a trigger, charges it to the share.
-fn Recorder.admit(edit self, record_size: Size) -> Outcome {
+inline fn Recorder.admit(edit self, record_size: Size) -> Outcome {
   if record_size > @max_record_size() { return :too_large }
   if @phase is :armed { return :stored }
 
@@ -150,7 +165,7 @@ pub fn Recorder.trigger(edit self) -> Bool {
   true
 }
 
-fn Recorder.freeze_if_share_is_spent(edit self) {
+inline fn Recorder.freeze_if_share_is_spent(edit self) {
   if @share_left < record_overhead { @freeze() }
 }
 
@@ -167,13 +182,13 @@ pub fn Recorder.counts(self) -> Counts {
   tested claim result.held >= 0 and result.overwritten >= 0
   tested claim result.offered == @offered and result.refused == @refused
 
-  held = @ring.reader().remaining
-  Counts { offered: @offered, held, overwritten: @ring.pushed() - held, refused: @refused }
+  held = @ring.reader(@stored()).remaining
+  Counts { offered: @offered, held, overwritten: @stored() - held, refused: @refused }
 }
 
 // Returns the records that are held, oldest first, without copying them.
 pub fn Recorder.records(self) -> Records {
-  Records { reader: @ring.reader(), after_trigger: @stored_after_trigger }
+  Records { reader: @ring.reader(@stored()), after_trigger: @stored_after_trigger }
 }
 
 // The last `after_trigger` of the reader's records were stored after the trigger.

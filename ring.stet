@@ -13,7 +13,11 @@
 // place where it lands is saved as that sector's checkpoint. A lap later, when the head is back in
 // the sector, the checkpoint is still ahead of it, so every frame from there on is whole. A reader
 // walks back from that, through at most one sector.
+//
+// The ring doesn't count its records, since its owner has to, and a second count would slow every
+// push by about a tenth. So the calls that need that number take it as `pushed`.
 
+import hint
 import ./copying { copy_record }
 
 pub const link_size = 4
@@ -23,20 +27,21 @@ pub const link_size = 4
 pub type Capacity = Int where link_size <= it <= 1 << 32
 
 // The place between two frames, with all that's needed to walk from it in either direction.
-type Position {
+type Checkpoint {
   at: u32 = 0,             // Where the next frame starts.
   previous_size: u32 = 0,  // The size of the record that ends here.
-  number: Int = 0,         // How many records were pushed before this place.
-} where number >= 0
+  pushed: Int = 0,         // How many records came before this place.
+} where pushed >= 0
 
 pub type Ring<sector_size> {
   bytes: List<u8>,
-  head: Position = Position {},
+  head: Size = 0,  // Where the next frame starts.
+  newest_size: u32 = 0,
   sector_end: Size,  // The end of the sector that the head is in.
-  checkpoints: List<Position>,
+  checkpoints: List<Checkpoint>,
 }
   where link_size <= bytes.size <= 1 << 32,
-    head.at < sector_end <= bytes.size,
+    head < sector_end <= bytes.size,
     checkpoints.size == checkpoint_count(bytes.size, sector_size)
 
 // A ring of one sector is short enough to walk from its head, which saves it an allocation.
@@ -51,48 +56,74 @@ pub fn Ring.new(capacity: Capacity) -> Ring<sector_size> {
     // The system may put off mapping memory that's all zeros, and `push` would then wait for it.
     bytes: List.filled(capacity, u8(0xff)),
     sector_end: min(sector_size, capacity),
-    checkpoints: List.filled(checkpoint_count(capacity, sector_size), Position {}),
+    checkpoints: List.filled(checkpoint_count(capacity, sector_size), Checkpoint {}),
   }
 }
 
 pub fn Ring.capacity(self) -> Capacity { @bytes.size }
 
-pub fn Ring.pushed(self) -> Int { @head.number }
-
-// Adds a record, over as many of the oldest as it needs.
-pub fn Ring.push(edit self, record: [u8]) {
-  require link_size + record.size <= @capacity()
-
-  at = Int(@head.at)
-  end = at + link_size + record.size
-  if end >= @sector_end { return @push_out_of_sector(record) }
+// Adds a record, over as many of the oldest as it needs, if that leaves the head in its sector.
+// Otherwise it changes nothing and returns false, and the record needs `push`.
+pub inline fn Ring.try_push(edit self, record: [u8]) -> Bool {
+  end = @head + link_size + record.size
+  if end >= @sector_end { return false }
 
   size = u32(record.size)
-  @bytes.store_le32(at, size ^ @head.previous_size)
-  copy_record(edit @bytes[at + link_size..end], record)
-  @head = Position { at: u32(end), previous_size: size, number: @head.number + 1 }
+  edit frame = @bytes[@head..end]
+  frame.store_le32(0, size ^ @newest_size)
+  copy_record(edit frame[link_size..], record)
+  @head = end
+  @newest_size = size
+  true
 }
 
-// Pushes a frame that reaches the end of the head's sector, and perhaps of others and of the ring.
-fn Ring.push_out_of_sector(edit self, record: [u8]) {
-  require link_size + record.size <= @capacity()
+// Adds any record, over as many of the oldest as it needs. `pushed` doesn't include this one.
+//
+// Its helpers aren't inlined, to keep a caller's loop small, and they aren't methods, since a call
+// that took the whole ring would make that loop keep all of its fields in memory.
+pub inline fn Ring.push(edit self, record: [u8], pushed: Int) {
+  require link_size + record.size <= @capacity(), pushed >= 0
 
   size = u32(record.size)
-  start = write_around(edit @bytes, @head.at, (size ^ @head.previous_size).le_bytes())
-  end = write_around(edit @bytes, start, record)
-  landing = Position { at: u32(end), previous_size: size, number: @head.number + 1 }
-
-  from = Int(@head.at) / sector_size
-  to = end / sector_size
-  if from < to {
-    @checkpoints[from..to].fill(landing)
-  } else {
-    @checkpoints[from..].fill(landing)
-    @checkpoints[..to].fill(landing)
+  end = write_frame(edit @bytes, @head, size ^ @newest_size, record)
+  if @head + link_size + record.size >= @sector_end {
+    sector = end / sector_size
+    landing = Checkpoint { at: u32(end), previous_size: size, pushed: pushed + 1 }
+    fill_around(edit @checkpoints, @head / sector_size, sector, landing)
+    @sector_end = min((sector + 1) * sector_size, @bytes.size)
   }
 
-  @head = landing
-  @sector_end = min((to + 1) * sector_size, @bytes.size)
+  @head = end
+  @newest_size = size
+}
+
+// Sets the checkpoints from `first` up to `end`, going round past the last. If the two are equal,
+// the head has gone all the way round, so it sets every one.
+fn fill_around(edit checkpoints: [Checkpoint], first: Size, end: Size, value: Checkpoint) {
+  require first <= checkpoints.size, end <= checkpoints.size
+
+  hint.no_inline()
+  if first < end {
+    checkpoints[first..end].fill(value)
+  } else {
+    checkpoints[first..].fill(value)
+    checkpoints[..end].fill(value)
+  }
+}
+
+// Returns where the next frame starts.
+fn write_frame(edit bytes: [u8], at: Size, link: u32, record: [u8]) -> Size {
+  require at < bytes.size, link_size + record.size <= bytes.size
+
+  hint.no_inline()
+  start = if at + link_size < bytes.size {
+    bytes.store_le32(at, link)
+    at + link_size
+  } else {
+    write_around(edit bytes, at, link.le_bytes())
+  }
+
+  write_around(edit bytes, start, record)
 }
 
 // Writes `part`, carrying on from the ring's start if it reaches the end. Returns where it stopped.
@@ -114,21 +145,24 @@ pub type Reader {
 } where link_size <= bytes.size, at < bytes.size, remaining >= 0
 
 // Takes time in proportion to the number of records in one sector.
-pub fn Ring.reader(self) -> Reader {
-  checkpoint = @checkpoints.get(Int(@head.at) / sector_size) else @head
-  var at = Int(checkpoint.at), size = checkpoint.previous_size, number = checkpoint.number
+pub fn Ring.reader(self, pushed: Int) -> Reader {
+  require pushed >= 0
+
+  checkpoint = @checkpoints.get(@head / sector_size)
+    else Checkpoint { at: u32(@head), previous_size: @newest_size, pushed }
+  var at = Int(checkpoint.at), size = checkpoint.previous_size, lost = checkpoint.pushed
 
   // The frames before the checkpoint are whole for as far back as the head.
-  var room = if at > @head.at { at - @head.at } else { at - @head.at + @bytes.size }
-  while number > 0 and link_size + Int(size) <= room {
+  var room = if at > @head { at - @head } else { at - @head + @bytes.size }
+  while lost > 0 and link_size + Int(size) <= room {
     frame_size = link_size + Int(size)
     room -= frame_size
     at = backward(@bytes, at, frame_size)
     size ^= link_at(@bytes, at)
-    number -= 1
+    lost -= 1
   }
 
-  Reader { bytes: @bytes, at, previous_size: size, remaining: @head.number - number }
+  Reader { bytes: @bytes, at, previous_size: size, remaining: pushed - lost }
 }
 
 pub Reader is Iterator {

@@ -1,41 +1,50 @@
 import random
 
-fn Ring.held(self) -> List<List<u8>> { @reader().map(((front, back)) => concat([front, back])) }
+fn Ring.held(self, pushed: Int) -> List<List<u8>> {
+  @reader(pushed).map(((front, back)) => concat([front, back]))
+}
+
+// Takes the quick way when it can, as the recorder does before a trigger.
+fn Ring.add(edit self, record: [u8], pushed: Int) {
+  if not @try_push(record) { @push(record, pushed) }
+}
 
 fn ring_of(capacity: Capacity, records: [Str]) -> Ring<8> {
   var ring = Ring<8>.new(capacity)
-  for record in records { ring.push(record) }
+  for number, record in records { ring.add(record, number) }
   ring
 }
 
-// An empty ring whose first frame will start at `at`.
-fn Ring.starting_at(capacity: Capacity, at: Size) -> Ring<sector_size> {
+// An empty ring whose first frame will start at `head`.
+fn Ring.starting_at(capacity: Capacity, head: Size) -> Ring<sector_size> {
   ring = Ring<sector_size>.new(capacity)
-  head = Position { at: u32(at) }
-  sector_end = min((at / sector_size + 1) * sector_size, capacity)
-  Ring { ..ring, head, sector_end, checkpoints: ring.checkpoints.map(_ => head) }
+  sector_end = min((head / sector_size + 1) * sector_size, capacity)
+  checkpoints = ring.checkpoints.map(_ => Checkpoint { at: u32(head) })
+  Ring { ..ring, head, sector_end, checkpoints }
 }
 
-fn Ring.texts(self) -> List<Text> { @held().map(record => record.utf8_lossy()) }
+fn survivors(capacity: Capacity, records: [Str]) -> List<Text> {
+  ring_of(capacity, records).held(records.size).map(record => record.utf8_lossy())
+}
 
-expect ring_of(16, []).texts() == []
-expect ring_of(16, ["", "", ""]).texts() == ["", "", ""]
+expect survivors(16, []) == []
+expect survivors(16, ["", "", ""]) == ["", "", ""]
 
 test "a ring that's exactly full has lost nothing" {
-  expect ring_of(16, ["abc", "defgh"]).texts() == ["abc", "defgh"]
+  expect survivors(16, ["abc", "defgh"]) == ["abc", "defgh"]
 }
 
 test "one byte too many pushes out the whole of the oldest record" {
-  expect ring_of(16, ["abc", "defghi"]).texts() == ["defghi"]
+  expect survivors(16, ["abc", "defghi"]) == ["defghi"]
 }
 
 test "a long record pushes out several short ones, and no more than it needs" {
-  expect ring_of(20, ["a", "b", "c", "d", "0123456789a"]).texts() == ["d", "0123456789a"]
+  expect survivors(20, ["a", "b", "c", "d", "0123456789a"]) == ["d", "0123456789a"]
 }
 
 test "a record that meets the end of the ring comes in two parts" {
   ring = ring_of(16, ["abcd", "012345"])
-  (front, back) = try ring.reader().first()
+  (front, back) = try ring.reader(2).first()
   expect front == "0123".bytes and back == "45".bytes
 }
 
@@ -57,13 +66,14 @@ test "the end of the ring can fall anywhere in any three frames" {
 }
 
 // Pushes records of these sizes, and compares the ring with a plain list after each.
-fn Ring.check(take self, sizes: [Int]) {
-  var ring = self, expected = List<List<u8>>()
+fn Ring.check(self, sizes: [Int]) {
+  var ring = copy self, slow_ring = copy self, expected = List<List<u8>>()
   for number, size in sizes {
-    ring.push(sample(number, size))
+    ring.add(sample(number, size), number)
+    slow_ring.push(sample(number, size), number)
     expected.push(sample(number, size))
     while expected.sum(record => 4 + record.size) > ring.capacity() { _ = expected.remove(0) }
-    expect ring.held() == expected
+    expect ring.held(number + 1) == expected and slow_ring == ring
   }
 }
 
@@ -89,6 +99,6 @@ test "a link that needs three bytes can be cut after any of them" {
   capacity = 200_000
   var ring = Ring<4096>.starting_at(capacity, capacity - 10 - each(0..=4))
   records = [sample(0, 6), sample(1, 0x01_02_03), sample(2, 9)]
-  for record in records { ring.push(record) }
-  expect ring.held() == records
+  for number, record in records { ring.add(record, number) }
+  expect ring.held(3) == records
 }
