@@ -86,7 +86,7 @@ pub inline fn Ring.push(edit self, record: [u8], pushed: Int) {
 
   size = u32(record.size)
   end = write_frame(edit @bytes, @head, size ^ @newest_size, record)
-  if @head + link_size + record.size >= @sector_end {
+  if @head + link_size + record.size >= @sector_end and not @checkpoints.is_empty() {
     sector = end / sector_size
     landing = Checkpoint { at: u32(end), previous_size: size, pushed: pushed + 1 }
     fill_around(edit @checkpoints, @head / sector_size, sector, landing)

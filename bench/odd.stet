@@ -32,7 +32,7 @@ fn time_tiny_recorders() {
   for round in 0..rounds {
     var recorder = Recorder.new(32 + round % 32, percent_after: 25)
     for record in ["lift", "first drop", "loop and helix"] { _ = recorder.append(record) }
-    held += recorder.records().count()
+    for record in recorder.records() { held += Int(record.size() > 0) }
   }
 
   report("make a tiny recorder, append three records and read them", start, rounds, held)
