@@ -9,7 +9,7 @@ import hint
 // Does the same as `to.copy_from(from)`.
 pub inline fn copy_record(edit to: [u8], from: [u8]) {
   require to.size == from.size
-  tested claim to == from
+  claim to == from
 
   if (8 <= from.size) & (from.size <= 32) {
     copy_brief(edit to, from)

@@ -31,7 +31,7 @@ pub type Recorder {
   pub readonly refused: Int = 0,
   stored_after_trigger: Int = 0,
 }
-  claim 0 <= @refused <= @offered
+  claim 0 <= @refused <= @offered and @ring.agrees_with(@offered - @refused)
 
   claim every pub method { @ring.capacity() == (old @ring).capacity() }
 
@@ -40,7 +40,7 @@ pub type Recorder {
     if old @phase is :frozen {
       @phase is :frozen
         and identical(@ring, old @ring)
-        and @stored() == (old self).stored()
+        and @offered - @refused == old @offered - old @refused
         and @stored_after_trigger == old @stored_after_trigger
     }
   }
@@ -89,8 +89,8 @@ pub inline fn Recorder.append(edit self, record: [u8]) -> Outcome {
   claim terminates
 
   spec space = record.size + 4
-  tested claim (result is :too_large) == (space > @ring.capacity())
-  tested claim (result is :stored)
+  claim (result is :too_large) == (space > @ring.capacity())
+  claim (result is :stored)
     == (space <= @ring.capacity() and match old @phase {
       :armed => true
       :triggered => space <= old @share_left
@@ -98,19 +98,19 @@ pub inline fn Recorder.append(edit self, record: [u8]) -> Outcome {
     })
 
   // The record is counted exactly once, and a refusal costs no other record.
-  tested claim @offered == old @offered + 1
-  tested claim if result is :stored {
+  claim @offered == old @offered + 1
+  claim if result is :stored {
     @refused == old @refused
   } else {
     @refused == old @refused + 1 and identical(@ring, old @ring)
   }
 
   // The share pays for all that's stored after a trigger, and for nothing else.
-  tested claim @share_left
+  claim @share_left
     == old @share_left - if result is :stored and old @phase is :triggered { space } else { 0 }
 
   // The ring freezes when the share runs out, and no sooner.
-  tested claim @phase == match result {
+  claim @phase == match result {
     :stored if old @phase is :triggered and @share_left < 4 => Phase.frozen
     :stored | :too_large => old @phase
     :too_late => Phase.frozen
@@ -124,8 +124,8 @@ pub inline fn Recorder.append(edit self, record: [u8]) -> Outcome {
   // The methods that this calls are all inlined, so a caller's loop can keep self in registers.
   hint.cold_path()
   outcome = @admit(record.size)
-  if outcome is :stored { @ring.push(record, @stored()) } else { @refused += 1 }
   @offered += 1
+  if outcome is :stored { @ring.push(record, @stored()) } else { @refused += 1 }
   outcome
 }
 
@@ -178,9 +178,9 @@ pub fn Recorder.freeze(edit self) {
 
 // Visits at most 32 KiB of the ring, however large that is.
 pub fn Recorder.counts(self) -> Counts {
-  tested claim result.offered == result.held + result.overwritten + result.refused
-  tested claim result.held >= 0 and result.overwritten >= 0
-  tested claim result.offered == @offered and result.refused == @refused
+  claim result.offered == result.held + result.overwritten + result.refused
+  claim result.held >= 0 and result.overwritten >= 0
+  claim result.offered == @offered and result.refused == @refused
 
   held = @ring.reader(@stored()).remaining
   Counts { offered: @offered, held, overwritten: @stored() - held, refused: @refused }

@@ -43,6 +43,13 @@ pub type Ring<sector_size> {
   where link_size <= bytes.size <= 1 << 32,
     head < sector_end <= bytes.size,
     checkpoints.size == checkpoint_count(bytes.size, sector_size)
+  claim @sector_end == min((@head / sector_size + 1) * sector_size, @bytes.size)
+  claim every checkpoint in @checkpoints { checkpoint.at < @bytes.size }
+
+// No checkpoint has counted more records than the ring's owner has.
+pub spec fn Ring.agrees_with(self, pushed: Int) -> Bool {
+  every checkpoint in @checkpoints { checkpoint.pushed <= pushed }
+}
 
 // A ring of one sector is short enough to walk from its head, which saves it an allocation.
 fn checkpoint_count(capacity: Size, sector_size: Size) -> Size {
@@ -77,7 +84,7 @@ pub inline fn Ring.try_push(edit self, record: [u8]) -> Bool {
   true
 }
 
-// Adds any record, over as many of the oldest as it needs. `pushed` doesn't include this one.
+// Adds any record, over as many of the oldest as it needs. `pushed` includes this one.
 //
 // Its helpers aren't inlined, to keep a caller's loop small, and they aren't methods, since a call
 // that took the whole ring would make that loop keep all of its fields in memory.
@@ -88,7 +95,7 @@ pub inline fn Ring.push(edit self, record: [u8], pushed: Int) {
   end = write_frame(edit @bytes, @head, size ^ @newest_size, record)
   if @head + link_size + record.size >= @sector_end and not @checkpoints.is_empty() {
     sector = end / sector_size
-    landing = Checkpoint { at: u32(end), previous_size: size, pushed: pushed + 1 }
+    landing = Checkpoint { at: u32(end), previous_size: size, pushed }
     fill_around(edit @checkpoints, @head / sector_size, sector, landing)
     @sector_end = min((sector + 1) * sector_size, @bytes.size)
   }
@@ -114,6 +121,7 @@ fn fill_around(edit checkpoints: [Checkpoint], first: Size, end: Size, value: Ch
 // Returns where the next frame starts.
 fn write_frame(edit bytes: [u8], at: Size, link: u32, record: [u8]) -> Size {
   require at < bytes.size, link_size + record.size <= bytes.size
+  claim result == forward(bytes, at, link_size + record.size)
 
   hint.no_inline()
   start = if at + link_size < bytes.size {
@@ -147,6 +155,7 @@ pub type Reader {
 // Takes time in proportion to the number of records in one sector.
 pub fn Ring.reader(self, pushed: Int) -> Reader {
   require pushed >= 0
+  proved require @agrees_with(pushed)
 
   checkpoint = @checkpoints.get(@head / sector_size)
     else Checkpoint { at: u32(@head), previous_size: @newest_size, pushed }

@@ -11,7 +11,7 @@ fn Ring.add(edit self, record: [u8], pushed: Int) {
 
 fn ring_of(capacity: Capacity, records: [Str]) -> Ring<8> {
   var ring = Ring<8>.new(capacity)
-  for number, record in records { ring.add(record, number) }
+  for number, record in records { ring.add(record, number + 1) }
   ring
 }
 
@@ -69,8 +69,8 @@ test "the end of the ring can fall anywhere in any three frames" {
 fn Ring.check(self, sizes: [Int]) {
   var ring = copy self, slow_ring = copy self, expected = List<List<u8>>()
   for number, size in sizes {
-    ring.add(sample(number, size), number)
-    slow_ring.push(sample(number, size), number)
+    ring.add(sample(number, size), number + 1)
+    slow_ring.push(sample(number, size), number + 1)
     expected.push(sample(number, size))
     while expected.sum(record => 4 + record.size) > ring.capacity() { _ = expected.remove(0) }
     expect ring.held(number + 1) == expected and slow_ring == ring
@@ -99,6 +99,6 @@ test "a link that needs three bytes can be cut after any of them" {
   capacity = 200_000
   var ring = Ring<4096>.starting_at(capacity, capacity - 10 - each(0..=4))
   records = [sample(0, 6), sample(1, 0x01_02_03), sample(2, 9)]
-  for number, record in records { ring.add(record, number) }
+  for number, record in records { ring.add(record, number + 1) }
   expect ring.held(3) == records
 }
