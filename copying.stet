@@ -4,19 +4,18 @@
 // wrong so often that they cost more than the copying. Here a whole range of sizes shares one fixed
 // run of moves, which overlap more when the record is shorter.
 
-import hint
-
 // Does the same as `to.copy_from(from)`.
 pub inline fn copy_record(edit to: [u8], from: [u8]) {
   require to.size == from.size
   claim to == from
 
-  if (8 <= from.size) & (from.size <= 32) {
-    copy_brief(edit to, from)
-  } else if 32 < from.size <= 256 {
+  // Keep the two calls of `copy_from` apart. With one call for both ends of the range, the compiler
+  // may move its test for 16 bytes ahead of these, which nearly doubles the time.
+  if from.size <= 32 {
+    if from.size >= 8 { copy_brief(edit to, from) } else { to.copy_from(from) }
+  } else if from.size <= 256 {
     copy_medium(edit to, from)
   } else {
-    hint.cold_path()
     to.copy_from(from)
   }
 }

@@ -5,7 +5,6 @@ pub module
 
 must only panic explicitly
 
-import hint
 import ./ring { Ring }
 
 // The bytes that each record takes up in the ring, beyond its own.
@@ -67,8 +66,8 @@ pub type Outcome =
 // Every record that was offered is in exactly one of `held`, `overwritten` and `refused`.
 pub data Counts { offered: Int, held: Int, overwritten: Int, refused: Int }
 
-// Allocates the ring, which is all the memory that the recorder will ever use. `percent_after` is
-// the share of the ring that recording may go on to fill after a trigger.
+// Allocates all the memory that the recorder will ever use. `percent_after` is the share of the
+// ring that recording may go on to fill after a trigger.
 pub fn Recorder.new(capacity: Capacity, percent_after: Percent) -> Recorder {
   claim result.phase is :armed and result.offered == 0 and result.refused == 0
   claim result.max_record_size() == capacity - 4
@@ -116,15 +115,11 @@ pub inline fn Recorder.append(edit self, record: [u8]) -> Outcome {
     :too_late => Phase.frozen
   }
 
-  if @phase is :armed and @ring.try_push(record) {
-    @offered += 1
-    return :stored
-  }
-
-  // The methods that this calls are all inlined, so a caller's loop can keep self in registers.
-  hint.cold_path()
-  outcome = @admit(record.size)
   @offered += 1
+  if @phase is :armed and @ring.try_push(record) { return :stored }
+
+  // No call from here takes self without being inlined, so a caller can keep it in registers.
+  outcome = @admit(record.size)
   if outcome is :stored { @ring.push(record, @stored()) } else { @refused += 1 }
   outcome
 }
@@ -176,7 +171,7 @@ pub fn Recorder.freeze(edit self) {
   @phase = :frozen
 }
 
-// Visits at most 32 KiB of the ring, however large that is.
+// Walks at most 32 KiB of the ring, however large that is.
 pub fn Recorder.counts(self) -> Counts {
   claim result.offered == result.held + result.overwritten + result.refused
   claim result.held >= 0 and result.overwritten >= 0

@@ -17,7 +17,6 @@
 // The ring doesn't count its records, since its owner has to, and a second count would slow every
 // push by about a tenth. So the calls that need that number take it as `pushed`.
 
-import hint
 import ./copying { copy_record }
 
 pub const link_size = 4
@@ -86,8 +85,8 @@ pub inline fn Ring.try_push(edit self, record: [u8]) -> Bool {
 
 // Adds any record, over as many of the oldest as it needs. `pushed` includes this one.
 //
-// Its helpers aren't inlined, to keep a caller's loop small, and they aren't methods, since a call
-// that took the whole ring would make that loop keep all of its fields in memory.
+// Its helpers aren't methods, since a call that took the whole ring would make a caller's loop keep
+// all of the ring's fields in memory.
 pub inline fn Ring.push(edit self, record: [u8], pushed: Int) {
   require link_size + record.size <= @capacity(), pushed >= 0
 
@@ -109,7 +108,6 @@ pub inline fn Ring.push(edit self, record: [u8], pushed: Int) {
 fn fill_around(edit checkpoints: [Checkpoint], first: Size, end: Size, value: Checkpoint) {
   require first <= checkpoints.size, end <= checkpoints.size
 
-  hint.no_inline()
   if first < end {
     checkpoints[first..end].fill(value)
   } else {
@@ -123,7 +121,6 @@ fn write_frame(edit bytes: [u8], at: Size, link: u32, record: [u8]) -> Size {
   require at < bytes.size, link_size + record.size <= bytes.size
   claim result == forward(bytes, at, link_size + record.size)
 
-  hint.no_inline()
   start = if at + link_size < bytes.size {
     bytes.store_le32(at, link)
     at + link_size
