@@ -50,13 +50,19 @@ report. A `:too_large` record is only counted, and never freezes the ring.
 
 ## Speed
 
-`append` takes about 7 ns, for 50 million records of 12 to 2,000 bytes (21 on average) through
-4 MiB. It never reads the records that it overwrites (ring.stet says how), so its time depends only
-on the new record. Readers pay instead: `counts()` and `records()` first visit every record that's
-held, which takes about 1 ms for that ring. They work in any phase, but keep them out of the control
-loop. To time your own machine:
+A ride's day is 50 million records through 4 MiB, most of 8 to 32 bytes and some of up to 4,000,
+with the counts read after every 100,000. It takes about 0.25 s, or 5 ns a record, in 4.4 MB.
 
-    stet build test/full_size.stet -o tmp/full_size && tmp/full_size
+- `append` never reads the records that it overwrites (ring.stet says how), so its time doesn't
+  depend on them. It's quickest for records of 8 to 256 bytes, and is inlined into its caller.
+- `counts()` and `records()` find the oldest record by walking at most 32 KiB of the ring, which
+  takes about 2 µs on that day. They work in any phase, so a status display can call them.
+- Besides the ring, a recorder keeps 16 bytes for each 32 KiB of it.
+
+To time your own machine on ten such days, and on some very different loads:
+
+    stet build bench/day.stet -o tmp/day && time tmp/day
+    stet build bench/odd.stet -o tmp/odd && tmp/odd
 
 ## What's proved
 
@@ -69,6 +75,8 @@ loop. To time your own machine:
 - The records stored after a trigger, at their size plus 4 each, add up to no more than the share,
   however many triggers follow.
 - Unless you call `freeze`, the ring freezes exactly when the share runs out, as described above.
+- The quick way of copying a record gives the same bytes as a plain copy, at every size. That it's
+  aimed at the right place in the ring is only tested.
 - `append` and `trigger` never allocate, and `append` always ends.
 - No index or sum in the package goes out of range, short of 2^63 records.
 
@@ -76,8 +84,9 @@ loop. To time your own machine:
 
 - Survivors read back whole, in order and exactly as written, with the trigger marked in the right
   place, and only the oldest are lost, as room is needed. The tests compare the recorder with a
-  plain list, try every position of the wrap in small rings, and check every surviving byte of the
-  50-million-record run. slow/largest.stet tries the largest ring and record.
+  plain list, try every position of the wrap in small rings, and check the counts throughout a run
+  of 50 million records and every byte that survives it. slow/largest.stet tries the largest ring
+  and record.
 - What led up to a trigger survives in the rest of the ring.
 
 Two things are checked at run time: that the arguments of `new` are in range, and that a size which
