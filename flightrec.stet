@@ -115,31 +115,51 @@ pub inline fn Recorder.append(edit self, record: [u8]) -> Outcome {
     :too_late => Phase.frozen
   }
 
-  @offered += 1
-  if @phase is :armed and @ring.try_push(record) { return :stored }
+  if @phase is :armed and @ring.try_push(record) {
+    @offered += 1
+    return :stored
+  }
 
   // No call from here takes self without being inlined, so a caller can keep it in registers.
-  outcome = @admit(record.size)
-  if outcome is :stored { @ring.push(record, @stored()) } else { @refused += 1 }
+  outcome = @outcome_for(record.size)
+  match outcome {
+    :stored => @store(record)
+    :too_large => @count_refusal()
+    :too_late => {
+      @count_refusal()
+      @freeze()  // Otherwise shorter records could follow this one, and hide the gap.
+    }
+  }
+
   outcome
 }
 
-// Decides whether a record is stored, and if it comes after a trigger, charges it to the share.
-inline fn Recorder.admit(edit self, record_size: Size) -> Outcome {
+inline fn Recorder.outcome_for(self, record_size: Size) -> Outcome {
   if record_size > @max_record_size() { return :too_large }
-  if @phase is :armed { return :stored }
 
-  space = record_overhead + record_size
-  if @phase is :frozen or space > @share_left {
-    // Otherwise shorter records could follow this one, and hide the gap.
-    @freeze()
-    return :too_late
+  match @phase {
+    :armed => :stored
+    :triggered if record_overhead + record_size <= @share_left => :stored
+    :triggered | :frozen => :too_late
   }
+}
 
-  @share_left -= space
-  @stored_after_trigger += 1
-  @freeze_if_share_is_spent()
-  :stored
+// Counts a record and pushes it, and if it comes after a trigger, charges it to the share.
+inline fn Recorder.store(edit self, record: [u8]) {
+  proved require @outcome_for(record.size) is :stored
+
+  @offered += 1
+  @ring.push(record, @offered - @refused)
+  if @phase is :triggered {
+    @share_left -= record_overhead + record.size
+    @stored_after_trigger += 1
+    @freeze_if_share_is_spent()
+  }
+}
+
+inline fn Recorder.count_refusal(edit self) {
+  @offered += 1
+  @refused += 1
 }
 
 // Lets recording run on for the share that was given to `new`, and then freezes the ring. Returns
