@@ -32,6 +32,9 @@ pub type Recorder {
 }
   claim 0 <= @refused <= @offered and @ring.agrees_with(@offered - @refused)
 
+  // Each record that wasn't refused went into the ring.
+  claim @offered == @ring.history.size + @refused
+
   claim every pub method { @ring.capacity() == (old @ring).capacity() }
 
   // Nothing thaws a frozen ring, changes a byte of it or moves the mark of its trigger.
@@ -95,6 +98,9 @@ pub inline fn Recorder.append(edit self, record: [u8]) -> Outcome {
       :triggered => space <= old @share_left
       :frozen => false
     })
+
+  // A record that's stored goes into the ring, as it was given.
+  claim if result is :stored { @ring.history == old @ring.history + [record] }
 
   // The record is counted exactly once, and a refusal costs no other record.
   claim @offered == old @offered + 1

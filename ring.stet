@@ -17,7 +17,10 @@
 // The ring doesn't count its records, since its owner has to, and a second count would slow every
 // push by about a tenth. So the calls that need that number take it as `pushed`.
 
+part proofs/frames
+
 import ./copying { copy_record }
+import ./history { space_for }
 
 pub const link_size = 4
 
@@ -38,12 +41,17 @@ pub type Ring<sector_size> {
   newest_size: u32 = 0,
   sector_end: Size,  // The end of the sector that the head is in.
   checkpoints: List<Checkpoint>,
+  // Every record that was ever pushed, oldest first. Only proofs have it.
+  pub readonly history: ProofOnly<List<List<u8>>> = proof_only([]),
 }
   where link_size <= bytes.size <= 1 << 32,
     head < sector_end <= bytes.size,
     checkpoints.size == checkpoint_count(bytes.size, sector_size)
   claim @sector_end == min((@head / sector_size + 1) * sector_size, @bytes.size)
   claim every checkpoint in @checkpoints { checkpoint.at < @bytes.size }
+  claim every record in @history { link_size + record.size <= @bytes.size }
+  claim @newest_size == size_before(@history, @history.size)
+  claim has_frames(unrolled(@bytes, @head), @history)
 
 // No checkpoint has counted more records than the ring's owner has.
 pub spec fn Ring.agrees_with(self, pushed: Int) -> Bool {
@@ -58,6 +66,8 @@ fn checkpoint_count(capacity: Size, sector_size: Size) -> Size {
 }
 
 pub fn Ring.new(capacity: Capacity) -> Ring<sector_size> {
+  claim result.capacity() == capacity and result.history == []
+
   Ring {
     // The system may put off mapping memory that's all zeros, and `push` would then wait for it.
     bytes: List.filled(capacity, u8(0xff)),
@@ -71,6 +81,9 @@ pub fn Ring.capacity(self) -> Capacity { @bytes.size }
 // Adds a record, over as many of the oldest as it needs, if that leaves the head in its sector.
 // Otherwise it changes nothing and returns false, and the record needs `push`.
 pub inline fn Ring.try_push(edit self, record: [u8]) -> Bool {
+  claim if result { @history == old @history + [record] } else { identical(self, old self) }
+  claim @capacity() == (old self).capacity()
+
   end = @head + link_size + record.size
   if end >= @sector_end { return false }
 
@@ -78,8 +91,13 @@ pub inline fn Ring.try_push(edit self, record: [u8]) -> Bool {
   edit frame = @bytes[@head..end]
   frame.store_le32(0, size ^ @newest_size)
   copy_record(edit frame[link_size..], record)
+  prove unrolled(@bytes, end)
+    == unrolled(old @bytes, @head)[link_size + record.size..]
+      + frame_of(@history + [record], @history.size)
+  proof push_keeps_frames(unrolled(old @bytes, @head), @history, record)
   @head = end
   @newest_size = size
+  @history = proof_only(@history + [record])
   true
 }
 
@@ -89,6 +107,9 @@ pub inline fn Ring.try_push(edit self, record: [u8]) -> Bool {
 // all of the ring's fields in memory.
 pub inline fn Ring.push(edit self, record: [u8], pushed: Int) {
   require link_size + record.size <= @capacity(), pushed >= 0
+  proved require pushed == @history.size + 1
+  claim @history == old @history + [record]
+  claim @capacity() == (old self).capacity()
 
   size = u32(record.size)
   end = write_frame(edit @bytes, @head, size ^ @newest_size, record)
@@ -99,8 +120,13 @@ pub inline fn Ring.push(edit self, record: [u8], pushed: Int) {
     @sector_end = min((sector + 1) * sector_size, @bytes.size)
   }
 
+  prove unrolled(@bytes, end)
+    == unrolled(old @bytes, @head)[link_size + record.size..]
+      + frame_of(@history + [record], @history.size)
+  proof push_keeps_frames(unrolled(old @bytes, @head), @history, record)
   @head = end
   @newest_size = size
+  @history = proof_only(@history + [record])
 }
 
 // Sets the checkpoints from `first` up to `end`, going round past the last. If the two are equal,
@@ -120,6 +146,8 @@ fn fill_around(edit checkpoints: [Checkpoint], first: Size, end: Size, value: Ch
 fn write_frame(edit bytes: [u8], at: Size, link: u32, record: [u8]) -> Size {
   require at < bytes.size, link_size + record.size <= bytes.size
   claim result == forward(bytes, at, link_size + record.size)
+  claim unrolled(bytes, result)
+    == unrolled(old bytes, at)[link_size + record.size..] + link.le_bytes() + record
 
   start = if at + link_size < bytes.size {
     bytes.store_le32(at, link)
@@ -134,6 +162,8 @@ fn write_frame(edit bytes: [u8], at: Size, link: u32, record: [u8]) -> Size {
 // Writes `part`, carrying on from the ring's start if it reaches the end. Returns where it stopped.
 fn write_around(edit bytes: [u8], at: Size, part: [u8]) -> Size {
   require at < bytes.size, part.size <= bytes.size
+  claim result == forward(bytes, at, part.size)
+  claim unrolled(bytes, result) == unrolled(old bytes, at)[part.size..] + part
 
   before_end = min(part.size, bytes.size - at)
   bytes[at..at + before_end].copy_from(part[..before_end])

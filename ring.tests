@@ -65,6 +65,15 @@ test "the end of the ring can fall anywhere in any three frames" {
   }
 }
 
+// Compares every field but `history`, which only proofs have.
+fn Ring.is_same_as(self, other: Ring<sector_size>) -> Bool {
+  @bytes == other.bytes
+    and @head == other.head
+    and @newest_size == other.newest_size
+    and @sector_end == other.sector_end
+    and @checkpoints == other.checkpoints
+}
+
 // Pushes records of these sizes, and compares the ring with a plain list after each.
 fn Ring.check(self, sizes: [Int]) {
   var ring = copy self, slow_ring = copy self, expected = List<List<u8>>()
@@ -73,7 +82,7 @@ fn Ring.check(self, sizes: [Int]) {
     slow_ring.push(sample(number, size), number + 1)
     expected.push(sample(number, size))
     while expected.sum(record => 4 + record.size) > ring.capacity() { _ = expected.remove(0) }
-    expect ring.held(number + 1) == expected and slow_ring == ring
+    expect ring.held(number + 1) == expected and slow_ring.is_same_as(ring)
   }
 }
 
