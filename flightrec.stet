@@ -5,6 +5,7 @@ pub module
 
 must only panic explicitly
 
+import ./history { lost_count }
 import ./ring { Ring }
 
 // The bytes that each record takes up in the ring, beyond its own.
@@ -30,7 +31,7 @@ pub type Recorder {
   pub readonly refused: Int = 0,
   stored_after_trigger: Int = 0,
 }
-  claim 0 <= @refused <= @offered and @ring.agrees_with(@offered - @refused)
+  claim 0 <= @refused <= @offered
 
   // Each record that wasn't refused went into the ring.
   claim @offered == @ring.history.size + @refused
@@ -202,6 +203,7 @@ pub fn Recorder.counts(self) -> Counts {
   claim result.offered == result.held + result.overwritten + result.refused
   claim result.held >= 0 and result.overwritten >= 0
   claim result.offered == @offered and result.refused == @refused
+  claim result.overwritten == lost_count(@ring.history, @ring.capacity())
 
   held = @ring.reader(@stored()).remaining
   Counts { offered: @offered, held, overwritten: @stored() - held, refused: @refused }

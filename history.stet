@@ -7,3 +7,18 @@ pub spec fn space_for(records: [[u8]]) -> Int {
 
   records.sum(record => record.size + 4)
 }
+
+// How many of the oldest records have to go, for the rest to fit in a ring.
+pub spec fn lost_count(records: [[u8]], capacity: Int) -> Int {
+  opaque
+
+  require capacity >= 0
+  claim 0 <= result <= records.size
+
+  // Losing that many is enough, and losing any fewer isn't.
+  claim every lost in 0..=records.size {
+    (space_for(records[lost..]) <= capacity) == (lost >= result)
+  }
+
+  if space_for(records) <= capacity { 0 } else { 1 + lost_count(records[1..], capacity) }
+}

@@ -17,10 +17,10 @@
 // The ring doesn't count its records, since its owner has to, and a second count would slow every
 // push by about a tenth. So the calls that need that number take it as `pushed`.
 
-part proofs/frames
+part proofs/frames, proofs/checkpoints
 
 import ./copying { copy_record }
-import ./history { space_for }
+import ./history { lost_count, space_for }
 
 pub const link_size = 4
 
@@ -48,15 +48,13 @@ pub type Ring<sector_size> {
     head < sector_end <= bytes.size,
     checkpoints.size == checkpoint_count(bytes.size, sector_size)
   claim @sector_end == min((@head / sector_size + 1) * sector_size, @bytes.size)
-  claim every checkpoint in @checkpoints { checkpoint.at < @bytes.size }
   claim every record in @history { link_size + record.size <= @bytes.size }
   claim @newest_size == size_before(@history, @history.size)
   claim has_frames(unrolled(@bytes, @head), @history)
-
-// No checkpoint has counted more records than the ring's owner has.
-pub spec fn Ring.agrees_with(self, pushed: Int) -> Bool {
-  every checkpoint in @checkpoints { checkpoint.pushed <= pushed }
-}
+  claim every sector, checkpoint in @checkpoints {
+    end = min((sector + 1) * sector_size, @bytes.size)
+    checkpoint.is_sound(end, @history, @head, @bytes.size)
+  }
 
 // A ring of one sector is short enough to walk from its head, which saves it an allocation.
 fn checkpoint_count(capacity: Size, sector_size: Size) -> Size {
@@ -95,6 +93,7 @@ pub inline fn Ring.try_push(edit self, record: [u8]) -> Bool {
     == unrolled(old @bytes, @head)[link_size + record.size..]
       + frame_of(@history + [record], @history.size)
   proof push_keeps_frames(unrolled(old @bytes, @head), @history, record)
+  proof push_adds_to_ages(@history, record)
   @head = end
   @newest_size = size
   @history = proof_only(@history + [record])
@@ -124,6 +123,7 @@ pub inline fn Ring.push(edit self, record: [u8], pushed: Int) {
     == unrolled(old @bytes, @head)[link_size + record.size..]
       + frame_of(@history + [record], @history.size)
   proof push_keeps_frames(unrolled(old @bytes, @head), @history, record)
+  proof push_adds_to_ages(@history, record)
   @head = end
   @newest_size = size
   @history = proof_only(@history + [record])
@@ -182,7 +182,8 @@ pub type Reader {
 // Takes time in proportion to the number of records in one sector.
 pub fn Ring.reader(self, pushed: Int) -> Reader {
   require pushed >= 0
-  proved require @agrees_with(pushed)
+  proved require pushed == @history.size
+  claim result.remaining == @history.size - lost_count(@history, @capacity())
 
   checkpoint = @checkpoints.get(@head / sector_size)
     else Checkpoint { at: u32(@head), previous_size: @newest_size, pushed }
@@ -191,12 +192,19 @@ pub fn Ring.reader(self, pushed: Int) -> Reader {
   // The frames before the checkpoint are whole for as far back as the head.
   var room = if at > @head { at - @head } else { at - @head + @bytes.size }
   while lost > 0 and link_size + Int(size) <= room {
+    invariant is_start_of(at, lost, @history, @head, @bytes.size)
+    invariant size == size_before(@history, lost) and room == @bytes.size - age(@history, lost)
+
+    proof step_back(@history, lost)
     frame_size = link_size + Int(size)
     room -= frame_size
     at = backward(@bytes, at, frame_size)
+    proof link_is_intact(@bytes, @head, @history, lost - 1, at)
     size ^= link_at(@bytes, at)
     lost -= 1
   }
+
+  proof if lost > 0 { step_back(@history, lost) }
 
   Reader { bytes: @bytes, at, previous_size: size, remaining: pushed - lost }
 }
@@ -220,6 +228,7 @@ pub Reader is Iterator {
 
 fn link_at(bytes: [u8], at: Size) -> u32 {
   require link_size <= bytes.size, at < bytes.size
+  claim result.le_bytes() == unrolled(bytes, at)[..link_size]
 
   if bytes.le32(at) is some(link) { return link }
 
