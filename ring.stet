@@ -177,13 +177,26 @@ pub type Reader {
   at: Size,  // Where the next frame starts.
   previous_size: u32,
   pub readonly remaining: Int,
+  // The ring's own, for proofs.
+  head: ProofOnly<Size>,
+  history: ProofOnly<List<List<u8>>>,
 } where link_size <= bytes.size, at < bytes.size, remaining >= 0
+  claim @head < @bytes.size <= 1 << 32 and has_frames(unrolled(@bytes, @head), @history)
+  claim is_start_of(@at, @history.size - @remaining, @history, @head, @bytes.size)
+  claim @previous_size == size_before(@history, @history.size - @remaining)
+
+// The records that `next` has yet to return.
+pub spec fn Reader.unread(self) -> [[u8]] {
+  claim result.size == @remaining
+
+  @history[@history.size - @remaining..]
+}
 
 // Takes time in proportion to the number of records in one sector.
 pub fn Ring.reader(self, pushed: Int) -> Reader {
   require pushed >= 0
   proved require pushed == @history.size
-  claim result.remaining == @history.size - lost_count(@history, @capacity())
+  claim result.unread() == @history[lost_count(@history, @capacity())..]
 
   checkpoint = @checkpoints.get(@head / sector_size)
     else Checkpoint { at: u32(@head), previous_size: @newest_size, pushed }
@@ -199,23 +212,42 @@ pub fn Ring.reader(self, pushed: Int) -> Reader {
     frame_size = link_size + Int(size)
     room -= frame_size
     at = backward(@bytes, at, frame_size)
-    proof link_is_intact(@bytes, @head, @history, lost - 1, at)
+    proof frame_is_intact(@bytes, @head, @history, lost - 1, at)
     size ^= link_at(@bytes, at)
     lost -= 1
   }
 
   proof if lost > 0 { step_back(@history, lost) }
 
-  Reader { bytes: @bytes, at, previous_size: size, remaining: pushed - lost }
+  Reader {
+    bytes: @bytes,
+    at,
+    previous_size: size,
+    remaining: pushed - lost,
+    head: proof_only(@head),
+    history: proof_only(@history),
+  }
 }
 
 pub Reader is Iterator {
   // Returns a record in two parts. The second is empty unless the end of the ring cuts the record.
   fn next(edit self) -> ([u8], [u8])? {
+    claim never panics
+    claim (old self).unread() == match result {
+      some((front, back)) => [front + back] + @unread()
+      none => []
+    }
+
+    claim if result is none { identical(self, old self) }
+
     if @remaining == 0 { return none }
 
+    spec number = @history.size - @remaining
+    proof frame_is_intact(@bytes, @head, @history, number, @at)
+    proof step_back(@history, number + 1)
     @previous_size ^= link_at(@bytes, @at)
     size = Int(@previous_size)
+    prove size == @history[number].size
     if size > @bytes.size { panic("a link gives a size that's larger than the ring") }
     start = forward(@bytes, @at, link_size)
     before_end = min(size, @bytes.size - start)

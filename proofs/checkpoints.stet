@@ -27,7 +27,7 @@ proof fn step_back(history: [[u8]], number: Int) {
   claim age(history, number - 1) == age(history, number) + link_size + history[number - 1].size
 }
 
-proof fn link_is_intact(bytes: [u8], head: Int, history: [[u8]], number: Int, at: Int) {
+proof fn frame_is_intact(bytes: [u8], head: Int, history: [[u8]], number: Int, at: Int) {
   require 0 <= head < bytes.size, has_frames(unrolled(bytes, head), history)
   require number < history.size, is_start_of(at, number, history, head, bytes.size)
   claim appears_at(unrolled(bytes, at), frame_of(history, number), 0)
