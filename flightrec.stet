@@ -5,7 +5,7 @@ pub module
 
 must only panic explicitly
 
-import ./history { lost_count }
+import ./history { entries, lost_count }
 import ./ring { Ring }
 
 // The bytes that each record takes up in the ring, beyond its own.
@@ -35,6 +35,8 @@ pub type Recorder {
 
   // Each record that wasn't refused went into the ring.
   claim @offered == @ring.history.size + @refused
+  claim 0 <= @stored_after_trigger <= @ring.history.size
+  claim if @phase is :armed { @stored_after_trigger == 0 }
 
   claim every pub method { @ring.capacity() == (old @ring).capacity() }
 
@@ -59,7 +61,24 @@ pub type Recorder {
       and @offered == old @offered
       and @refused == old @refused
       and @share_left == old @share_left
+      and @stored_after_trigger == old @stored_after_trigger
   }
+
+// How a claim describes a record: by its `bytes` and `is_after_trigger`.
+pub type Entry = history.Entry
+
+// Every record that was stored before the trigger, or so far if there has been none.
+pub spec fn Recorder.lead_up(self) -> [[u8]] {
+  @ring.history[..@ring.history.size - @stored_after_trigger]
+}
+
+// Every record that was stored after the trigger.
+pub spec fn Recorder.run_on(self) -> [[u8]] { @ring.history.last_items(@stored_after_trigger) }
+
+// All that was ever stored, less only as many of the oldest as have to go for the rest to fit.
+pub spec fn Recorder.held(self) -> [Entry] {
+  entries(@lead_up(), @run_on())[lost_count(@lead_up() + @run_on(), @ring.capacity())..]
+}
 
 // What became of a record that was offered.
 pub type Outcome =
@@ -74,6 +93,7 @@ pub data Counts { offered: Int, held: Int, overwritten: Int, refused: Int }
 // ring that recording may go on to fill after a trigger.
 pub fn Recorder.new(capacity: Capacity, percent_after: Percent) -> Recorder {
   claim result.phase is :armed and result.offered == 0 and result.refused == 0
+  claim result.lead_up() == [] and result.run_on() == []
   claim result.max_record_size() == capacity - 4
   claim result.share_left * 100 <= capacity * percent_after < (result.share_left + 1) * 100
 
@@ -100,8 +120,12 @@ pub inline fn Recorder.append(edit self, record: [u8]) -> Outcome {
       :frozen => false
     })
 
-  // A record that's stored goes into the ring, as it was given.
-  claim if result is :stored { @ring.history == old @ring.history + [record] }
+  // A record that's stored goes into the ring as it was given, on its own side of the trigger.
+  spec is_armed = old @phase is :armed
+  claim @lead_up()
+    == (old self).lead_up() + if result is :stored and is_armed { [record] } else { [] }
+  claim @run_on()
+    == (old self).run_on() + if result is :stored and not is_armed { [record] } else { [] }
 
   // The record is counted exactly once, and a refusal costs no other record.
   claim @offered == old @offered + 1
@@ -203,7 +227,8 @@ pub fn Recorder.counts(self) -> Counts {
   claim result.offered == result.held + result.overwritten + result.refused
   claim result.held >= 0 and result.overwritten >= 0
   claim result.offered == @offered and result.refused == @refused
-  claim result.overwritten == lost_count(@ring.history, @ring.capacity())
+  claim result.held == @held().size
+  claim result.overwritten == lost_count(@lead_up() + @run_on(), @ring.capacity())
 
   held = @ring.reader(@stored()).remaining
   Counts { offered: @offered, held, overwritten: @stored() - held, refused: @refused }
@@ -211,14 +236,31 @@ pub fn Recorder.counts(self) -> Counts {
 
 // Returns the records that are held, oldest first, without copying them.
 pub fn Recorder.records(self) -> Records {
+  claim result.remaining() == @held()
+
   Records { reader: @ring.reader(@stored()), after_trigger: @stored_after_trigger }
 }
 
 // The last `after_trigger` of the reader's records were stored after the trigger.
 pub type Records { reader: ring.Reader, after_trigger: Int }
+  claim @after_trigger >= 0
+
+// What `next` has yet to return.
+pub spec fn Records.remaining(self) -> [Entry] {
+  unread = @reader.unread()
+  trigger_at = max(unread.size - @after_trigger, 0)
+  entries(unread[..trigger_at], unread[trigger_at..])
+}
 
 pub Records is Iterator {
   fn next(edit self) -> Record? {
+    claim never panics
+    claim if result is some(record) {
+      (old self).remaining() == [record.entry()] + @remaining()
+    } else {
+      (old self).remaining() == [] and @remaining() == []
+    }
+
     (front, back) = try @reader.next()
     Record { front, back, is_after_trigger: @reader.remaining < @after_trigger }
   }
@@ -227,11 +269,27 @@ pub Records is Iterator {
 // One record, borrowed from the ring.
 pub type Record { front: [u8], back: [u8], pub readonly is_after_trigger: Bool }
 
-pub fn Record.size(self) -> Int { @front.size + @back.size }
+pub spec fn Record.entry(self) -> Entry {
+  Entry { bytes: @front + @back, is_after_trigger: @is_after_trigger }
+}
+
+pub fn Record.size(self) -> Int {
+  claim result == @entry().bytes.size
+
+  @front.size + @back.size
+}
 
 // Returns a copy of the record, exactly as it was written.
-pub fn Record.bytes(self) -> List<u8> { concat([@front, @back]) }
+pub fn Record.bytes(self) -> List<u8> {
+  claim result == @entry().bytes
+
+  concat([@front, @back])
+}
 
 // Returns the record in two parts, without copying it. The second part is empty unless the end of
 // the ring cuts the record.
-pub fn Record.parts(self) -> ([u8], [u8]) { (@front, @back) }
+pub fn Record.parts(self) -> ([u8], [u8]) {
+  claim result.0 + result.1 == @entry().bytes
+
+  (@front, @back)
+}

@@ -22,3 +22,12 @@ pub spec fn lost_count(records: [[u8]], capacity: Int) -> Int {
 
   if space_for(records) <= capacity { 0 } else { 1 + lost_count(records[1..], capacity) }
 }
+
+// A record as an engineer should see it.
+pub spec data Entry { bytes: List<u8>, is_after_trigger: Bool }
+
+// The records from before a trigger and from after it, each marked as such.
+pub spec fn entries(lead_up: [[u8]], run_on: [[u8]]) -> [Entry] {
+  lead_up.map(bytes => Entry { bytes, is_after_trigger: false })
+    + run_on.map(bytes => Entry { bytes, is_after_trigger: true })
+}
