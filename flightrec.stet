@@ -5,7 +5,7 @@ pub module
 
 must only panic explicitly
 
-import ./history { entries, lost_count }
+import ./history { entries, lost_count, space_for }
 import ./ring { Ring }
 
 // The bytes that each record takes up in the ring, beyond its own.
@@ -30,6 +30,8 @@ pub type Recorder {
   pub readonly offered: Int = 0,
   pub readonly refused: Int = 0,
   stored_after_trigger: Int = 0,
+  // The whole share, in bytes. Only proofs have it.
+  pub readonly share: ProofOnly<Size>,
 }
   claim 0 <= @refused <= @offered
 
@@ -38,7 +40,12 @@ pub type Recorder {
   claim 0 <= @stored_after_trigger <= @ring.history.size
   claim if @phase is :armed { @stored_after_trigger == 0 }
 
-  claim every pub method { @ring.capacity() == (old @ring).capacity() }
+  // All that's stored after a trigger fits in the share.
+  claim space_for(@run_on()) + @share_left == @share and @share <= @ring.capacity()
+
+  claim every pub method {
+    @ring.capacity() == (old @ring).capacity() and @share == old @share
+  }
 
   // Nothing thaws a frozen ring, changes a byte of it or moves the mark of its trigger.
   claim every pub method {
@@ -96,8 +103,10 @@ pub fn Recorder.new(capacity: Capacity, percent_after: Percent) -> Recorder {
   claim result.lead_up() == [] and result.run_on() == []
   claim result.max_record_size() == capacity - 4
   claim result.share_left * 100 <= capacity * percent_after < (result.share_left + 1) * 100
+  claim result.share == result.share_left
 
-  Recorder { ring: Ring<sector_size>.new(capacity), share_left: capacity * percent_after / 100 }
+  share = capacity * percent_after / 100
+  Recorder { ring: Ring<sector_size>.new(capacity), share_left: share, share: proof_only(share) }
 }
 
 pub fn Recorder.max_record_size(self) -> Size { @ring.capacity() - record_overhead }
@@ -238,6 +247,12 @@ pub fn Recorder.counts(self) -> Counts {
 pub fn Recorder.records(self) -> Records {
   claim result.remaining() == @held()
 
+  // Nothing from after the trigger is ever lost, and nor is as much of what led up to it as fits
+  // in the rest of the ring.
+  spec safe = entries(@lead_up()[lost_count(@lead_up(), @ring.capacity() - @share)..], @run_on())
+  claim result.remaining().last_items(safe.size) == safe
+
+  proof history.run_on_costs_only_its_share(@lead_up(), @run_on(), @share, @ring.capacity())
   Records { reader: @ring.reader(@stored()), after_trigger: @stored_after_trigger }
 }
 

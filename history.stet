@@ -31,3 +31,18 @@ pub spec fn entries(lead_up: [[u8]], run_on: [[u8]]) -> [Entry] {
   lead_up.map(bytes => Entry { bytes, is_after_trigger: false })
     + run_on.map(bytes => Entry { bytes, is_after_trigger: true })
 }
+
+// However the part of a ring that's set aside for the run-on gets used, it costs the lead-up
+// nothing more than that part.
+pub proof fn run_on_costs_only_its_share(
+  lead_up: [[u8]],
+  run_on: [[u8]],
+  share: Int,
+  capacity: Int,
+) {
+  require space_for(run_on) <= share <= capacity
+  claim lost_count(lead_up + run_on, capacity) <= lost_count(lead_up, capacity - share)
+
+  lost = lost_count(lead_up, capacity - share)
+  prove (lead_up + run_on)[lost..] == lead_up[lost..] + run_on
+}
