@@ -17,6 +17,10 @@ pub type Capacity = ring.Capacity
 // Smaller sectors make counting quicker, but take `append` off its fast path more often.
 const sector_size = 32 << 10
 
+// The most of the ring that `counts` and `records` may walk, as README.md promises. It's apart from
+// `sector_size`, so that enlarging that fails their proofs.
+const longest_walk = 32 << 10
+
 pub type Percent = Int where 0 <= it <= 100
 
 // A recorder only ever moves from left to right through these.
@@ -119,6 +123,7 @@ fn Recorder.stored(self) -> Int { @offered - @refused }
 pub inline fn Recorder.append(edit self, record: [u8]) -> Outcome {
   claim never allocates
   claim terminates
+  claim never uses ring.link_at  // It doesn't walk the records that it overwrites.
 
   spec space = record.size + 4
   claim (result is :too_large) == (space > @ring.capacity())
@@ -233,6 +238,11 @@ pub fn Recorder.freeze(edit self) {
 
 // Walks at most 32 KiB of the ring, however large that is.
 pub fn Recorder.counts(self) -> Counts {
+  claim never allocates
+  claim never panics
+  claim before ring.link_at(_, at) { (at - @ring.head).abs() < longest_walk }
+  claim ring.link_at.calls.size <= longest_walk / 4
+
   claim result.offered == result.held + result.overwritten + result.refused
   claim result.held >= 0 and result.overwritten >= 0
   claim result.offered == @offered and result.refused == @refused
@@ -245,6 +255,11 @@ pub fn Recorder.counts(self) -> Counts {
 
 // Returns the records that are held, oldest first, without copying them.
 pub fn Recorder.records(self) -> Records {
+  claim never allocates
+  claim never panics
+  claim before ring.link_at(_, at) { (at - @ring.head).abs() < longest_walk }
+  claim ring.link_at.calls.size <= longest_walk / 4
+
   claim result.remaining() == @held()
 
   // Nothing from after the trigger is ever lost, and nor is as much of what led up to it as fits

@@ -37,7 +37,7 @@ type Checkpoint {
 
 pub type Ring<sector_size> {
   bytes: List<u8>,
-  head: Size = 0,  // Where the next frame starts.
+  pub readonly head: Size = 0,  // Where the next frame starts.
   newest_size: u32 = 0,
   sector_end: Size,  // The end of the sector that the head is in.
   checkpoints: List<Checkpoint>,
@@ -54,6 +54,7 @@ pub type Ring<sector_size> {
   claim every sector, checkpoint in @checkpoints {
     end = min((sector + 1) * sector_size, @bytes.size)
     checkpoint.is_sound(end, @history, @head, @bytes.size)
+      and checkpoint.is_near(end, @history, @head, @bytes.size)
   }
 
 // A ring of one sector is short enough to walk from its head, which saves it an allocation.
@@ -197,6 +198,8 @@ pub fn Ring.reader(self, pushed: Int) -> Reader {
   require pushed >= 0
   proved require pushed == @history.size
   claim result.unread() == @history[lost_count(@history, @capacity())..]
+  claim before link_at(_, at) { (at - @head).abs() < sector_size }
+  claim link_at.calls.size * link_size < sector_size + link_size
 
   checkpoint = @checkpoints.get(@head / sector_size)
     else Checkpoint { at: u32(@head), previous_size: @newest_size, pushed }
@@ -207,6 +210,8 @@ pub fn Ring.reader(self, pushed: Int) -> Reader {
   while lost > 0 and link_size + Int(size) <= room {
     invariant is_start_of(at, lost, @history, @head, @bytes.size)
     invariant size == size_before(@history, lost) and room == @bytes.size - age(@history, lost)
+    invariant lost <= checkpoint.pushed and link_at.calls.size == checkpoint.pushed - lost
+    invariant lost == checkpoint.pushed or room + (link_at.calls.size - 1) * link_size < sector_size
 
     proof step_back(@history, lost)
     frame_size = link_size + Int(size)

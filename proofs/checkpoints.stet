@@ -22,6 +22,13 @@ spec fn Checkpoint.is_sound(self, end: Int, history: [[u8]], head: Int, capacity
     and age(history, @pushed) + distance_to(end, head, capacity) <= capacity
 }
 
+// Every frame before the checkpoint started before `end`, so a walk back stays in one sector.
+spec fn Checkpoint.is_near(self, end: Int, history: [[u8]], head: Int, capacity: Int) -> Bool {
+  require @pushed <= history.size
+
+  @pushed == 0 or age(history, @pushed - 1) + distance_to(end, head, capacity) > capacity
+}
+
 proof fn step_back(history: [[u8]], number: Int) {
   require 0 < number <= history.size
   claim age(history, number - 1) == age(history, number) + link_size + history[number - 1].size
