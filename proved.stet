@@ -1,0 +1,113 @@
+// What must never happen to an engineer's log, over many calls. These functions make the calls as a
+// control program would, and are here only to be proved.
+import ./flightrec { Capacity, Percent, Recorder }
+import ./history { lost_count, run_on_costs_only_its_share, space_for }
+
+pub type Call = append(List<u8>) | trigger | freeze
+
+pub data Line { bytes: List<u8>, is_after_trigger: Bool }
+
+fn make(edit recorder: Recorder, call: Call) {
+  match call {
+    :append(record) => _ = recorder.append(record)
+    :trigger => _ = recorder.trigger()
+    :freeze => recorder.freeze()
+  }
+}
+
+pub fn read_log(recorder: Recorder) -> List<Line> {
+  spec held = recorder.held()
+  claim result.size == recorder.counts().held and result.size == held.size
+  claim every i, line in result {
+    line.bytes == held[i].bytes and line.is_after_trigger == held[i].is_after_trigger
+  }
+
+  recorder.records().map(record => {
+    Line { bytes: record.bytes(), is_after_trigger: record.is_after_trigger }
+  })
+}
+
+// Nothing is lost or changed while there's still room for it all.
+pub fn short_ride(capacity: Capacity, percent_after: Percent, records: [List<u8>]) -> List<Line> {
+  claim if records.sum(record => record.size + 4) <= capacity {
+    result == records.map(bytes => Line { bytes, is_after_trigger: false })
+  }
+
+  var recorder = Recorder.new(capacity, percent_after)
+  for done, record in records {
+    invariant recorder.phase is :armed and recorder.run_on() == []
+    invariant recorder.max_record_size() == capacity - 4
+    invariant if records.sum(each => each.size + 4) <= capacity {
+      recorder.lead_up() == records[..done]
+    }
+
+    _ = recorder.append(record)
+  }
+
+  read_log(recorder)
+}
+
+// Whatever came earlier and whatever follows, the log has the last reading before a stop and then
+// the report on it, if each fits in its own part of the ring.
+pub fn emergency_stop(
+  recorder: Recorder,
+  reading: [u8],
+  report: [u8],
+  later: [Call],
+) -> List<Line> {
+  spec is_roomy = recorder.phase is :armed
+    and reading.size + recorder.share_left <= recorder.max_record_size()
+    and report.size + 4 <= recorder.share_left
+  claim if is_roomy {
+    any i in 1..result.size {
+      result[i - 1] == Line { bytes: reading, is_after_trigger: false }
+        and result[i] == Line { bytes: report, is_after_trigger: true }
+    }
+  }
+
+  var running = copy recorder
+  _ = running.append(reading)
+  _ = running.trigger()
+  _ = running.append(report)
+  spec stopped = running
+  for call in later {
+    invariant running.phase is not :armed and running.lead_up() == stopped.lead_up()
+    invariant stopped.run_on().is_prefix_of(running.run_on())
+    invariant running.share == stopped.share
+    invariant running.max_record_size() == stopped.max_record_size()
+
+    make(edit running, call)
+  }
+
+  log = read_log(running)
+  spec lead_up = running.lead_up()
+  spec run_on = running.run_on()
+  spec capacity = running.max_record_size() + 4
+  spec report_at = lead_up.size - lost_count(lead_up + run_on, capacity)
+  proof if is_roomy {
+    prove lead_up[lead_up.size - 1..] == [reading] and run_on[0] == report
+    prove space_for(lead_up[lead_up.size - 1..]) <= capacity - running.share
+    run_on_costs_only_its_share(lead_up, run_on, running.share, capacity)
+    prove 1 <= report_at < log.size
+    prove log[report_at - 1] == Line { bytes: reading, is_after_trigger: false }
+    prove log[report_at] == Line { bytes: report, is_after_trigger: true }
+  }
+
+  log
+}
+
+// A frozen log reads the same, whatever calls follow.
+pub fn after_freezing(recorder: Recorder, later: [Call]) -> List<Line> {
+  claim result == read_log(recorder)
+
+  var frozen = copy recorder
+  frozen.freeze()
+  spec held = frozen.held()
+  for call in later {
+    invariant frozen.phase is :frozen and frozen.held() == held
+
+    make(edit frozen, call)
+  }
+
+  read_log(frozen)
+}
