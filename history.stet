@@ -42,7 +42,4 @@ pub proof fn run_on_costs_only_its_share(
 ) {
   require space_for(run_on) <= share <= capacity
   claim lost_count(lead_up + run_on, capacity) <= lost_count(lead_up, capacity - share)
-
-  lost = lost_count(lead_up, capacity - share)
-  prove (lead_up + run_on)[lost..] == lead_up[lost..] + run_on
 }

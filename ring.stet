@@ -90,9 +90,8 @@ pub inline fn Ring.try_push(edit self, record: [u8]) -> Bool {
   edit frame = @bytes[@head..end]
   frame.store_le32(0, size ^ @newest_size)
   copy_record(edit frame[link_size..], record)
-  prove unrolled(@bytes, end)
-    == unrolled(old @bytes, @head)[link_size + record.size..]
-      + frame_of(@history + [record], @history.size)
+
+  // As in `push`, the new frame covers only the oldest bytes, and makes every other frame older.
   proof push_keeps_frames(unrolled(old @bytes, @head), @history, record)
   proof push_adds_to_ages(@history, record)
   @head = end
@@ -120,9 +119,6 @@ pub inline fn Ring.push(edit self, record: [u8], pushed: Int) {
     @sector_end = min((sector + 1) * sector_size, @bytes.size)
   }
 
-  prove unrolled(@bytes, end)
-    == unrolled(old @bytes, @head)[link_size + record.size..]
-      + frame_of(@history + [record], @history.size)
   proof push_keeps_frames(unrolled(old @bytes, @head), @history, record)
   proof push_adds_to_ages(@history, record)
   @head = end
@@ -249,7 +245,6 @@ pub Reader is Iterator {
 
     spec number = @history.size - @remaining
     proof frame_is_intact(@bytes, @head, @history, number, @at)
-    proof step_back(@history, number + 1)
     @previous_size ^= link_at(@bytes, @at)
     size = Int(@previous_size)
     prove size == @history[number].size

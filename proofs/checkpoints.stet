@@ -38,6 +38,4 @@ proof fn frame_is_intact(bytes: [u8], head: Int, history: [[u8]], number: Int, a
   require 0 <= head < bytes.size, has_frames(unrolled(bytes, head), history)
   require number < history.size, is_start_of(at, number, history, head, bytes.size)
   claim appears_at(unrolled(bytes, at), frame_of(history, number), 0)
-
-  step_back(history, number + 1)
 }
