@@ -123,6 +123,7 @@ fn Recorder.stored(self) -> Int { @offered - @refused }
 pub inline fn Recorder.append(edit self, record: [u8]) -> Outcome {
   claim never allocates
   claim terminates
+  claim never panics except [count_one]
   claim never uses ring.link_at  // It doesn't walk the records that it overwrites.
 
   spec space = record.size + 4
@@ -161,7 +162,7 @@ pub inline fn Recorder.append(edit self, record: [u8]) -> Outcome {
   }
 
   if @phase is :armed and @ring.try_push(record) {
-    @offered += 1
+    count_one(edit @offered)
     return :stored
   }
 
@@ -193,24 +194,29 @@ inline fn Recorder.outcome_for(self, record_size: Size) -> Outcome {
 inline fn Recorder.store(edit self, record: [u8]) {
   proved require @outcome_for(record.size) is :stored
 
-  @offered += 1
+  count_one(edit @offered)
   @ring.push(record, @offered - @refused)
   if @phase is :triggered {
     @share_left -= record_overhead + record.size
-    @stored_after_trigger += 1
+    count_one(edit @stored_after_trigger)
     @freeze_if_share_is_spent()
   }
 }
 
 inline fn Recorder.count_refusal(edit self) {
-  @offered += 1
-  @refused += 1
+  count_one(edit @offered)
+  count_one(edit @refused)
 }
+
+// This overflows after 2^63 records, which is the only way that `append` can panic.
+inline fn count_one(edit count: Int) { count += 1 }
 
 // Lets recording run on for the share that was given to `new`, and then freezes the ring. Returns
 // false, and changes nothing, if the recorder was already triggered or frozen.
 pub fn Recorder.trigger(edit self) -> Bool {
   claim never allocates
+  claim never panics
+  claim terminates
   claim result == (old @phase is :armed)
   claim if result {
     @phase == if @share_left < 4 { Phase.frozen } else { Phase.triggered }
@@ -231,6 +237,8 @@ inline fn Recorder.freeze_if_share_is_spent(edit self) {
 
 // Freezes the ring now, as when the ride has gone quiet before its share was used up.
 pub fn Recorder.freeze(edit self) {
+  claim never panics
+  claim terminates
   claim @phase is :frozen
 
   @phase = :frozen
@@ -240,6 +248,7 @@ pub fn Recorder.freeze(edit self) {
 pub fn Recorder.counts(self) -> Counts {
   claim never allocates
   claim never panics
+  claim terminates
   claim before ring.link_at(_, at) { (at - @ring.head).abs() < longest_walk }
   claim ring.link_at.calls.size <= longest_walk / 4
 
@@ -257,6 +266,7 @@ pub fn Recorder.counts(self) -> Counts {
 pub fn Recorder.records(self) -> Records {
   claim never allocates
   claim never panics
+  claim terminates
   claim before ring.link_at(_, at) { (at - @ring.head).abs() < longest_walk }
   claim ring.link_at.calls.size <= longest_walk / 4
 
@@ -285,6 +295,7 @@ pub spec fn Records.remaining(self) -> [Entry] {
 pub Records is Iterator {
   fn next(edit self) -> Record? {
     claim never panics
+    claim terminates
     claim if result is some(record) {
       (old self).remaining() == [record.entry()] + @remaining()
     } else {
