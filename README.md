@@ -66,28 +66,45 @@ To time your own machine on ten such days, and on some very different loads:
 
 ## What's proved
 
-- Once the ring is frozen, no call changes a byte of it or thaws it.
-- Each record offered is counted exactly once, as stored or as refused, and a refused one leaves the
-  ring as it was. The counts always add up. How the stored ones divide into held and overwritten is
-  only tested.
+These hold for every size of ring and record, and any order of calls.
+
+- `records()` gives the records that `append` called `:stored`: whole, in order and exactly as
+  written, even where they meet the end of the ring. That covers `bytes()`, `size()` and the two
+  `parts()` joined together.
+- Only the oldest are missing, and only as many as have to go for the rest to fit.
+- A record is marked `is_after_trigger` exactly when it was stored after the trigger.
+- Nothing that's stored after a trigger is ever overwritten. Nor are the newest records from before
+  it, for as far back as they fit in the ring less the share.
+- Each record offered is counted exactly once. `held` is the number that `records()` gives,
+  `overwritten` is the rest of those stored, and a refused record leaves the ring as it was.
 - A record is stored exactly when it fits in the ring, the ring isn't frozen and, after a trigger,
   it fits in what's left of the share.
 - The records stored after a trigger, at their size plus 4 each, add up to no more than the share,
   however many triggers follow.
 - Unless you call `freeze`, the ring freezes exactly when the share runs out, as described above.
-- The quick way of copying a record gives the same bytes as a plain copy, at every size. That it's
-  aimed at the right place in the ring is only tested.
-- `append` and `trigger` never allocate, and `append` always ends.
-- No index or sum in the package goes out of range, short of 2^63 records.
+- Once the ring is frozen, no call changes a byte of it, moves the trigger's mark or thaws it.
+- To find the oldest record, `counts()` and `records()` read at most 8,192 records' sizes, each
+  within 32 KiB of where the next record will go. That bounds the walk, and isn't a limit on time.
+- `append`, `trigger`, `counts()` and `records()` never allocate.
+- Those four, `freeze` and each step through the records always end, and never panic, short of 2^63
+  records. No index or sum elsewhere in the package goes out of range either.
+
+The claims are in flightrec.stet, and history.stet defines the words that they use, so read both.
+proved.stet follows whole rides through the public calls. The proofs are for the recorder's own
+sectors of 32 KiB, and take it that nothing outside Stet changes its memory.
 
 ## What's only tested
 
-- Survivors read back whole, in order and exactly as written, with the trigger marked in the right
-  place, and only the oldest are lost, as room is needed. The tests compare the recorder with a
-  plain list, try every position of the wrap in small rings, and check the counts throughout a run
-  of 50 million records and every byte that survives it. slow/largest.stet tries the largest ring
-  and record.
-- What led up to a trigger survives in the rest of the ring.
+- Where `parts()` divides a record, and that the second part is empty unless the end of the ring
+  cuts it.
+- The demo's ride, its record format and its printed log.
 
-Two things are checked at run time: that the arguments of `new` are in range, and that a size which
-is read back from the ring is no larger than the ring. Either panics if it isn't so.
+The tests also try the proved rules on running code. They compare the recorder with a plain list,
+try every position of the wrap in small rings, and read back every size up to 100,000 bytes and some
+of 16 MiB or more. They check the counts throughout a run of 50 million records, and every byte that
+survives it. slow/largest.stet, which the gate doesn't run, tries the largest ring and record.
+
+The times and the memory under Speed are only measured by hand, so nothing fails if `append` gets
+slower.
+
+`new` checks at run time that its arguments are in range, and panics if they aren't.
