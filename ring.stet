@@ -80,6 +80,7 @@ pub fn Ring.capacity(self) -> Capacity { @bytes.size }
 // Adds a record, over as many of the oldest as it needs, if that leaves the head in its sector.
 // Otherwise it changes nothing and returns false, and the record needs `push`.
 pub inline fn Ring.try_push(edit self, record: [u8]) -> Bool {
+  claim result == (old @head + link_size + record.size < old @sector_end)
   claim if result { @history == old @history + [record] } else { identical(self, old self) }
   claim @capacity() == (old self).capacity()
 
