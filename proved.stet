@@ -111,3 +111,12 @@ pub fn after_freezing(recorder: Recorder, later: [Call]) -> List<Line> {
 
   read_log(frozen)
 }
+
+// However long the ride has run, `append` doesn't panic until its count is full. Its own claim lets
+// off every panic in `count_one`, and this narrows that to the overflow.
+pub fn long_ride(edit recorder: Recorder, record: [u8]) {
+  require recorder.offered < Int.max_value()
+  claim never panics
+
+  _ = recorder.append(record)
+}
