@@ -103,6 +103,8 @@ pub data Counts { offered: Int, held: Int, overwritten: Int, refused: Int }
 // Allocates all the memory that the recorder will ever use. `percent_after` is the share of the
 // ring that recording may go on to fill after a trigger.
 pub fn Recorder.new(capacity: Capacity, percent_after: Percent) -> Recorder {
+  claim never panics
+  claim terminates
   claim result.phase is :armed and result.offered == 0 and result.refused == 0
   claim result.lead_up() == [] and result.run_on() == []
   claim result.max_record_size() == capacity - 4
@@ -113,7 +115,13 @@ pub fn Recorder.new(capacity: Capacity, percent_after: Percent) -> Recorder {
   Recorder { ring: Ring<sector_size>.new(capacity), share_left: share, share: proof_only(share) }
 }
 
-pub fn Recorder.max_record_size(self) -> Size { @ring.capacity() - record_overhead }
+pub fn Recorder.max_record_size(self) -> Size {
+  claim never allocates
+  claim never panics
+  claim terminates
+
+  @ring.capacity() - record_overhead
+}
 
 // How many records have ever been stored, whether or not they're still held.
 fn Recorder.stored(self) -> Int { @offered - @refused }
@@ -237,6 +245,7 @@ inline fn Recorder.freeze_if_share_is_spent(edit self) {
 
 // Freezes the ring now, as when the ride has gone quiet before its share was used up.
 pub fn Recorder.freeze(edit self) {
+  claim never allocates
   claim never panics
   claim terminates
   claim @phase is :frozen
@@ -294,6 +303,7 @@ pub spec fn Records.remaining(self) -> [Entry] {
 
 pub Records is Iterator {
   fn next(edit self) -> Record? {
+    claim never allocates
     claim never panics
     claim terminates
     claim if result is some(record) {
@@ -315,6 +325,9 @@ pub spec fn Record.entry(self) -> Entry {
 }
 
 pub fn Record.size(self) -> Int {
+  claim never allocates
+  claim never panics
+  claim terminates
   claim result == @entry().bytes.size
 
   @front.size + @back.size
@@ -322,6 +335,8 @@ pub fn Record.size(self) -> Int {
 
 // Returns a copy of the record, exactly as it was written.
 pub fn Record.bytes(self) -> List<u8> {
+  claim never panics
+  claim terminates
   claim result == @entry().bytes
 
   concat([@front, @back])
@@ -330,6 +345,9 @@ pub fn Record.bytes(self) -> List<u8> {
 // Returns the record in two parts, without copying it. The second part is empty unless the end of
 // the ring cuts the record.
 pub fn Record.parts(self) -> ([u8], [u8]) {
+  claim never allocates
+  claim never panics
+  claim terminates
   claim result.0 + result.1 == @entry().bytes
 
   (@front, @back)
