@@ -3,12 +3,23 @@
 ## Open questions
 
 - **What if a record doesn't fit in what's left of the share after a trigger?** The spec doesn't
-  say. It's refused, and the ring freezes at once, so the log never skips a long fault report and
-  carries on with the wheel speeds behind it. The cost is that one long report can end the
-  recording early, so choose a share that's much larger than the longest report.
+  say. It's refused, and the ring freezes at once, so that the wheel speeds behind it don't hide the
+  gap. The cost is that one long report can end the recording early, even with none of the share
+  used. The alternative is to count the report as refused, and carry on.
+- **Should a record that's too large for the whole ring end the recording too?** It doesn't. It's
+  counted as refused, and the log carries on with no mark where it was. So after a trigger in a ring
+  of 4 MiB with a share of 25%, a report of 2 MiB loses all that follows, and one of 5 MiB loses
+  only itself. The alternative is to treat both alike, whichever way the first question is answered.
+- **Must some of what led up to the trigger always survive?** The run-on gets its whole share first.
+  So it may overwrite all of the lead-up if the share is 100%, or if the last record before the
+  trigger doesn't fit in the rest of the ring. The alternative is to freeze early to keep that
+  record.
+- **Should a frozen recorder say whether it was triggered?** Only the records that follow a trigger
+  mark it. If none was stored, the log reads like one that was frozen by hand, and the control
+  program has to remember. The alternative is a field that says so.
 - **What if the ride goes quiet after the trigger?** The share is measured in bytes, and the
-  recorder has no clock, so it would wait. The control program calls `freeze` when it has no more
-  to say.
+  recorder has no clock, so it would wait. The control program calls `freeze` when it has no more to
+  say. The alternative is a time limit, for which each call would have to be given the time.
 
 ## Rules that must always hold
 
@@ -24,8 +35,8 @@
 ## Other rules
 
 - Records may be empty.
-- The share is rounded down to whole bytes. At 100%, the run-on may overwrite all that came before
-  the trigger.
+- The share is rounded down to whole bytes.
 - A frozen recorder can't be rearmed. To record again, make a new one.
-- Records that are offered to a frozen recorder still add to `offered` and `refused`.
+- Records that are offered to a frozen recorder still add to `offered` and `refused`. One that's too
+  large for the ring is still called `:too_large`.
 - A recorder has one owner and no lock, so a program with several writers has to take turns.

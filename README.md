@@ -41,12 +41,14 @@ demo/ records a simulated ride until a wheel bearing seizes, and prints the log:
 | `freeze()` | Freezes the ring now. |
 | `records()` | Iterates over what's held, oldest first. A record has `size()`, `is_after_trigger`, `bytes()` for a copy, and `parts()` for two slices of the ring itself. |
 | `counts()` | Returns `offered`, `held`, `overwritten` and `refused`. |
-| `phase`, `share_left`, `offered`, `refused` | Fields that can be read at no cost. The phase is `:armed`, `:triggered` or `:frozen`. |
+| `phase`, `share_left`, `offered`, `refused` | Fields that can be read at no cost. The phase is `:armed`, `:triggered` or `:frozen`. `share_left` is the unused bytes of the share, and freezing doesn't clear it. |
 
 A record takes up its own size plus 4 bytes, in both the ring and the share, and nothing is wasted
 at the ring's end. After a trigger, the ring freezes when the share has under 4 bytes left, or when
 a record doesn't fit in it. That record is refused, so make the share much larger than your longest
-report. A `:too_large` record is only counted, and never freezes the ring.
+report. Leave the rest of the ring much larger than that too, or a report from just before the
+trigger can be overwritten, along with all that came before it. A `:too_large` record is only
+counted, and never freezes the ring.
 
 ## Speed
 

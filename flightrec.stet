@@ -29,7 +29,7 @@ pub type Phase = armed | triggered | frozen
 pub type Recorder {
   ring: Ring<sector_size>,
   pub readonly phase: Phase = :armed,
-  // The bytes that may still be written after a trigger, including each record's overhead.
+  // The bytes of the share that no record or its overhead has used, even once the ring is frozen.
   pub readonly share_left: Size,
   pub readonly offered: Int = 0,
   pub readonly refused: Int = 0,

@@ -74,6 +74,23 @@ test "a record that could never fit in the ring doesn't end the recording" {
   expect recorder.offer(["a report that is far too long", "halt"]) == [:too_large, :stored]
 }
 
+test "the run-on can push out all of the lead-up, if its last record is longer than the rest" {
+  var recorder = Recorder.new(40, percent_after: 25)
+  _ = recorder.offer(["loop", "a report that is 27 bytes.."])
+  _ = recorder.trigger()
+  expect recorder.append("halted") == :stored
+  expect recorder.texts() == ["halted"]
+}
+
+test "a report that overruns the whole share leaves no mark of the trigger" {
+  var recorder = Recorder.new(100, percent_after: 10)
+  _ = recorder.append("loop")
+  _ = recorder.trigger()
+  expect recorder.offer(["a long report", "halt"]) == [:too_late, :too_late]
+  expect recorder.texts() == ["loop"] and recorder.texts_after_trigger() == []
+  expect recorder.phase == :frozen and recorder.share_left == 10
+}
+
 test "a second trigger neither renews the share nor moves the mark" {
   var recorder = Recorder.new(100, percent_after: 16)
   _ = recorder.trigger()
