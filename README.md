@@ -87,9 +87,9 @@ These hold for every size of ring and record, and any order of calls.
 - Once the ring is frozen, no call changes a byte of it, moves the trigger's mark or thaws it.
 - To find the oldest record, `counts()` and `records()` read at most 8,192 records' sizes, each
   within 32 KiB of where the next record will go. That bounds the walk, and isn't a limit on time.
-- `append`, `trigger`, `counts()` and `records()` never allocate.
-- Those four, `freeze` and each step through the records always end, and never panic, short of 2^63
-  records. No index or sum elsewhere in the package goes out of range either.
+- Of the calls above, only `new` and `bytes()` allocate.
+- Every call ends, and so does each step through the records. None panics, unless memory runs out or
+  `append` is offered its 2^63rd record.
 
 The claims are in flightrec.stet, and history.stet defines the words that they use, so read both.
 proved.stet follows whole rides through the public calls. The proofs are for the recorder's own
@@ -109,4 +109,8 @@ survives it. slow/largest.stet, which the gate doesn't run, tries the largest ri
 The times and the memory under Speed are only measured by hand, so nothing fails if `append` gets
 slower.
 
-`new` checks at run time that its arguments are in range, and panics if they aren't.
+`new` checks at run time that its arguments are in range, and panics if they aren't. For numbers
+from outside, `Capacity.of(n)` and `Percent.of(n)` return none instead.
+
+Stet won't release a program that says `must not panic` and calls `records()`, since it doesn't use
+the package's claims to prove that line. `must only panic explicitly` works.

@@ -47,6 +47,7 @@ pub type Recorder {
   // All that's stored after a trigger fits in the share.
   claim space_for(@run_on()) + @share_left == @share and @share <= @ring.capacity()
 
+  // The rest bind only methods, so any new call that edits a recorder has to be one.
   claim every pub method {
     @ring.capacity() == (old @ring).capacity() and @share == old @share
   }
