@@ -91,6 +91,25 @@ test "a report that overruns the whole share leaves no mark of the trigger" {
   expect recorder.phase == :frozen and recorder.share_left == 10
 }
 
+fn reading(number: Int) -> Text { "wheels {number.zero_pad(6)}" }
+
+test "a long fault report doesn't end the recording of a stop" {
+  var recorder = Recorder.new(65_536, percent_after: 5)
+  for number in 0..10_000 { _ = recorder.append(reading(number)) }
+  _ = recorder.trigger()
+  expect recorder.append("!".repeat(4000)) == :too_large
+
+  for number in 0..500 {
+    expect recorder.append(reading(10_000 + number))
+      == if number < 192 { :stored } else { :too_late }
+  }
+
+  expect recorder.texts_after_trigger() == List.filled_by(192, number => reading(10_000 + number))
+  expect recorder.phase == :frozen and recorder.share_left == 12
+  expect recorder.counts()
+    == Counts { offered: 10_501, held: 3855, overwritten: 6337, refused: 309 }
+}
+
 test "a second trigger neither renews the share nor moves the mark" {
   var recorder = Recorder.new(100, percent_after: 16)
   _ = recorder.trigger()
