@@ -62,6 +62,13 @@ pub type Recorder {
     }
   }
 
+  // Only `freeze` can end the recording while most of the share could still be used.
+  claim every pub method except [freeze] {
+    if old @phase is not :frozen and @phase is :frozen {
+      2 * @share_left <= @share or @share_left < 4
+    }
+  }
+
   // Nothing renews the share after a trigger.
   claim every pub method {
     if old @phase is not :armed { @phase is not :armed and @share_left <= old @share_left }
