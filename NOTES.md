@@ -2,14 +2,6 @@
 
 ## Open questions
 
-- **What if a record doesn't fit in what's left of the share after a trigger?** The spec doesn't
-  say. It's refused, and the ring freezes at once, so that the wheel speeds behind it don't hide the
-  gap. The cost is that one long report can end the recording early, even with none of the share
-  used. The alternative is to count the report as refused, and carry on.
-- **Should a record that's too large for the whole ring end the recording too?** It doesn't. It's
-  counted as refused, and the log carries on with no mark where it was. So after a trigger in a ring
-  of 4 MiB with a share of 25%, a report of 2 MiB loses all that follows, and one of 5 MiB loses
-  only itself. The alternative is to treat both alike, whichever way the first question is answered.
 - **Must some of what led up to the trigger always survive?** The run-on gets its whole share first.
   So it may overwrite all of the lead-up if the share is 100%, or if the last record before the
   trigger doesn't fit in the rest of the ring. The alternative is to freeze early to keep that
@@ -31,6 +23,10 @@
    come, so the rest is left for what led up to the stop.
 5. Once the ring is frozen, later writes and triggers can't disturb its contents.
 6. Appending allocates nothing, and stays quick over tens of millions of records.
+7. Unless the program calls `freeze`, a ring never freezes with more than half of its share unused,
+   except where under 4 bytes of the share are left.
+8. `:too_late` always means that the ring is frozen.
+9. A record that's too large for the whole ring is only counted, and never freezes it.
 
 ## Other rules
 
@@ -38,5 +34,6 @@
 - The share is rounded down to whole bytes.
 - A frozen recorder can't be rearmed. To record again, make a new one.
 - Records that are offered to a frozen recorder still add to `offered` and `refused`. One that's too
-  large for the ring is still called `:too_large`.
+  large for the ring is still called `:too_large`, and any other is `:too_late`, however much of the
+  share is unused.
 - A recorder has one owner and no lock, so a program with several writers has to take turns.

@@ -36,19 +36,26 @@ demo/ records a simulated ride until a wheel bearing seizes, and prints the log:
 | Call | What it does |
 |-|-|
 | `Recorder.new(capacity, percent_after)` | Allocates a ring of 4 bytes to 4 GiB. `percent_after`, from 0 to 100, is the share of it that may be filled after a trigger. |
-| `append(bytes)` | Copies a record in, pushing out the oldest as needed. Returns `:stored`, `:too_large` (over `max_record_size()`) or `:too_late` (the ring is frozen). |
+| `append(bytes)` | Copies a record in, pushing out the oldest as needed. Returns `:stored`, `:too_large` (over `max_record_size()`, or too long for the share as below) or `:too_late` (the ring is frozen). |
 | `trigger()` | Starts the run-on. Only the first trigger counts, and any other returns false. |
 | `freeze()` | Freezes the ring now. |
 | `records()` | Iterates over what's held, oldest first. A record has `size()`, `is_after_trigger`, `bytes()` for a copy, and `parts()` for two slices of the ring itself. |
 | `counts()` | Returns `offered`, `held`, `overwritten` and `refused`. |
-| `phase`, `share_left`, `offered`, `refused` | Fields that can be read at no cost. The phase is `:armed`, `:triggered` or `:frozen`. `share_left` is the unused bytes of the share, and freezing doesn't clear it. |
+| `phase`, `share`, `share_left`, `offered`, `refused` | Fields that can be read at no cost. The phase is `:armed`, `:triggered` or `:frozen`. `share` is the whole share in bytes. `share_left` is its unused bytes, and freezing doesn't clear it. |
 
 A record takes up its own size plus 4 bytes, in both the ring and the share, and nothing is wasted
-at the ring's end. After a trigger, the ring freezes when the share has under 4 bytes left, or when
-a record doesn't fit in it. That record is refused, so make the share much larger than your longest
-report. Leave the rest of the ring much larger than that too, or a report from just before the
-trigger can be overwritten, along with all that came before it. A `:too_large` record is only
-counted, and never freezes the ring.
+at the ring's end. After a trigger, the ring freezes when the share has under 4 bytes left. Until
+then, a record that fits in the ring but not in what's left of the share is refused:
+
+- If more than half of the share is unused, it's `:too_large`, and recording goes on.
+- If half or less is unused, it's `:too_late`, and the ring freezes.
+
+A `:too_large` record is only counted. It uses none of the share, pushes nothing out and never
+freezes the ring.
+
+Make the share much larger than your longest report. Leave the rest of the ring much larger than
+that too, or a report from just before the trigger can be overwritten, along with all that came
+before it.
 
 ## Speed
 
@@ -83,7 +90,10 @@ These hold for every size of ring and record, and any order of calls.
   it fits in what's left of the share.
 - The records stored after a trigger, at their size plus 4 each, add up to no more than the share,
   however many triggers follow.
-- Unless you call `freeze`, the ring freezes exactly when the share runs out, as described above.
+- A refused record is `:too_large` or `:too_late` just as described above, and `:too_late` always
+  means that the ring is frozen.
+- Unless you call `freeze`, the ring freezes exactly when described above. That's never with more
+  than half of the share unused, except where under 4 bytes of it are left.
 - Once the ring is frozen, no call changes a byte of it, moves the trigger's mark or thaws it.
 - To find the oldest record, `counts()` and `records()` read at most 8,192 records' sizes, each
   within 32 KiB of where the next record will go. That bounds the walk, and isn't a limit on time.

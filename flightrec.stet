@@ -29,13 +29,13 @@ pub type Phase = armed | triggered | frozen
 pub type Recorder {
   ring: Ring<sector_size>,
   pub readonly phase: Phase = :armed,
+  // How many bytes of the ring recording may fill after a trigger.
+  pub readonly share: Size,
   // The bytes of the share that no record or its overhead has used, even once the ring is frozen.
   pub readonly share_left: Size,
   pub readonly offered: Int = 0,
   pub readonly refused: Int = 0,
   stored_after_trigger: Int = 0,
-  // The whole share, in bytes. Only proofs have it.
-  pub readonly share: ProofOnly<Size>,
 }
   claim 0 <= @refused <= @offered
 
@@ -102,8 +102,8 @@ pub spec fn Recorder.held(self) -> [Entry] {
 // What became of a record that was offered.
 pub type Outcome =
   | stored
-  | too_large  // It wouldn't fit even in an empty ring.
-  | too_late   // The ring was frozen, or froze because the record didn't fit in the share.
+  | too_large  // It doesn't fit in the ring, or in a share of which over half is still unused.
+  | too_late   // The ring was frozen, or froze because the record overran a half-used share.
 
 // Every record that was offered is in exactly one of `held`, `overwritten` and `refused`.
 pub data Counts { offered: Int, held: Int, overwritten: Int, refused: Int }
@@ -120,7 +120,7 @@ pub fn Recorder.new(capacity: Capacity, percent_after: Percent) -> Recorder {
   claim result.share == result.share_left
 
   share = capacity * percent_after / 100
-  Recorder { ring: Ring<sector_size>.new(capacity), share_left: share, share: proof_only(share) }
+  Recorder { ring: Ring<sector_size>.new(capacity), share, share_left: share }
 }
 
 pub fn Recorder.max_record_size(self) -> Size {
@@ -143,7 +143,9 @@ pub inline fn Recorder.append(edit self, record: [u8]) -> Outcome {
   claim never uses ring.link_at  // It doesn't walk the records that it overwrites.
 
   spec space = record.size + 4
-  claim (result is :too_large) == (space > @ring.capacity())
+  spec overruns_early =
+    old @phase is :triggered and space > old @share_left and 2 * old @share_left > old @share
+  claim (result is :too_large) == (space > @ring.capacity() or overruns_early)
   claim (result is :stored)
     == (space <= @ring.capacity() and match old @phase {
       :armed => true
@@ -170,7 +172,7 @@ pub inline fn Recorder.append(edit self, record: [u8]) -> Outcome {
   claim @share_left
     == old @share_left - if result is :stored and old @phase is :triggered { space } else { 0 }
 
-  // The ring freezes when the share runs out, and no sooner.
+  // The ring freezes when the share is spent or a record is too late, and no sooner.
   claim @phase == match result {
     :stored if old @phase is :triggered and @share_left < 4 => Phase.frozen
     :stored | :too_large => old @phase
@@ -189,7 +191,7 @@ pub inline fn Recorder.append(edit self, record: [u8]) -> Outcome {
     :too_large => @count_refusal()
     :too_late => {
       @count_refusal()
-      @freeze()  // Otherwise shorter records could follow this one, and hide the gap.
+      @freeze()  // Otherwise a ring with a few bytes of its share left might never freeze.
     }
   }
 
@@ -202,6 +204,7 @@ inline fn Recorder.outcome_for(self, record_size: Size) -> Outcome {
   match @phase {
     :armed => :stored
     :triggered if record_overhead + record_size <= @share_left => :stored
+    :triggered if 2 * @share_left > @share => :too_large
     :triggered | :frozen => :too_late
   }
 }

@@ -61,8 +61,8 @@ test "with no share, a trigger freezes the ring at once" {
   expect recorder.texts() == ["loop"]
 }
 
-test "a record that overruns the share freezes the ring, and no shorter one follows it" {
-  var recorder = Recorder.new(100, percent_after: 20)
+test "a record that overruns a half-used share freezes the ring, and no shorter one follows it" {
+  var recorder = Recorder.new(100, percent_after: 16)
   _ = recorder.trigger()
   expect recorder.offer(["skid", "a long report", "halt"]) == [:stored, :too_late, :too_late]
   expect recorder.phase == :frozen and recorder.texts() == ["skid"]
@@ -82,13 +82,14 @@ test "the run-on can push out all of the lead-up, if its last record is longer t
   expect recorder.texts() == ["halted"]
 }
 
-test "a report that overruns the whole share leaves no mark of the trigger" {
-  var recorder = Recorder.new(100, percent_after: 10)
-  _ = recorder.append("loop")
+test "a report that overruns the whole share uses none of it, and pushes nothing out" {
+  var recorder = Recorder.new(20, percent_after: 50)
+  _ = recorder.offer(["loop", "turn"])
   _ = recorder.trigger()
-  expect recorder.offer(["a long report", "halt"]) == [:too_late, :too_late]
-  expect recorder.texts() == ["loop"] and recorder.texts_after_trigger() == []
-  expect recorder.phase == :frozen and recorder.share_left == 10
+  expect recorder.append("a long report") == :too_large
+  expect recorder.texts() == ["loop", "turn"] and recorder.texts_after_trigger() == []
+  expect recorder.phase == :triggered and recorder.share_left == 10
+  expect recorder.append("halt") == :stored and recorder.texts_after_trigger() == ["halt"]
 }
 
 fn reading(number: Int) -> Text { "wheels {number.zero_pad(6)}" }
@@ -108,6 +109,60 @@ test "a long fault report doesn't end the recording of a stop" {
   expect recorder.phase == :frozen and recorder.share_left == 12
   expect recorder.counts()
     == Counts { offered: 10_501, held: 3855, overwritten: 6337, refused: 309 }
+}
+
+fn triggered(capacity: Capacity, percent_after: Percent) -> Recorder {
+  var recorder = Recorder.new(capacity, percent_after)
+  _ = recorder.trigger()
+  recorder
+}
+
+fn Recorder.offer_sizes(edit self, sizes: [Size]) -> List<Outcome> {
+  sizes.map(size => @append(List.filled(size, u8(0))))
+}
+
+test "reports too large for the share and for the ring are skipped alike" {
+  var recorder = triggered(4 << 20, percent_after: 25)
+  expect recorder.offer_sizes([2 << 20, 5 << 20, 4]) == [:too_large, :too_large, :stored]
+  expect recorder.phase == :triggered and recorder.refused == 2
+  expect recorder.share_left == 1_048_568
+}
+
+test "with just over half of the share unused, a record that overruns it is skipped" {
+  var recorder = triggered(100, percent_after: 40)
+  expect recorder.offer_sizes([15, 18]) == [:stored, :too_large] and recorder.share_left == 21
+  expect recorder.offer_sizes([17]) == [:stored]
+  expect recorder.phase == :frozen and recorder.share_left == 0
+}
+
+test "with exactly half of the share unused, a record that overruns it freezes the ring" {
+  var recorder = triggered(100, percent_after: 40)
+  expect recorder.offer_sizes([16, 17]) == [:stored, :too_late]
+  expect recorder.phase == :frozen and recorder.share_left == 20
+  expect recorder.offer_sizes([0]) == [:too_late]
+}
+
+test "half of an odd share isn't rounded" {
+  var over_half = triggered(100, percent_after: 41)
+  expect over_half.offer_sizes([16, 18]) == [:stored, :too_large]
+  expect over_half.phase == :triggered and over_half.share_left == 21
+
+  var under_half = triggered(100, percent_after: 41)
+  expect under_half.offer_sizes([17, 17]) == [:stored, :too_late]
+  expect under_half.phase == :frozen and under_half.share_left == 20
+}
+
+test "a record that's too large for the ring doesn't freeze it, even late in the share" {
+  var recorder = triggered(100, percent_after: 40)
+  expect recorder.offer_sizes([26, 97]) == [:stored, :too_large]
+  expect recorder.phase == :triggered and recorder.share_left == 10
+  expect recorder.offer_sizes([6]) == [:stored] and recorder.phase == :frozen
+}
+
+test "once the ring is frozen by hand, a record that overruns the unused share is too late" {
+  var recorder = triggered(100, percent_after: 40)
+  recorder.freeze()
+  expect recorder.offer_sizes([37, 97]) == [:too_late, :too_large]
 }
 
 test "a second trigger neither renews the share nor moves the mark" {

@@ -19,19 +19,28 @@ type Model {
 
 fn space_for(record: [u8]) -> Int { record.size + 4 }
 
+fn Model.share_used(self) -> Int {
+  @held.filter(entry => entry.is_after_trigger).sum(entry => space_for(entry.bytes))
+}
+
 fn Model.fits_in_share(self, record: [u8]) -> Bool {
-  used = @held.filter(entry => entry.is_after_trigger).sum(entry => space_for(entry.bytes))
-  (used + space_for(record)) * 100 <= @capacity * @percent_after
+  (@share_used() + space_for(record)) * 100 <= @capacity * @percent_after
+}
+
+fn Model.is_share_mostly_unused(self) -> Bool {
+  unused = @capacity * @percent_after / 100 - @share_used()
+  unused > @share_used()
 }
 
 fn Model.append(edit self, record: [u8]) -> Outcome {
   @offered += 1
-  if space_for(record) > @capacity {
+  overruns_share = @phase is :triggered and not @fits_in_share(record)
+  if space_for(record) > @capacity or (overruns_share and @is_share_mostly_unused()) {
     @refused += 1
     return :too_large
   }
 
-  if @phase is :triggered and not @fits_in_share(record) { @phase = :frozen }
+  if overruns_share { @phase = :frozen }
   if @phase is :frozen {
     @refused += 1
     return :too_late
