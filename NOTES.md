@@ -6,9 +6,6 @@
   So it may overwrite all of the lead-up if the share is 100%, or if the last record before the
   trigger doesn't fit in the rest of the ring. The alternative is to freeze early to keep that
   record.
-- **Should a frozen recorder say whether it was triggered?** Only the records that follow a trigger
-  mark it. If none was stored, the log reads like one that was frozen by hand, and the control
-  program has to remember. The alternative is a field that says so.
 - **What if the ride goes quiet after the trigger?** The share is measured in bytes, and the
   recorder has no clock, so it would wait. The control program calls `freeze` when it has no more to
   say. The alternative is a time limit, for which each call would have to be given the time.
@@ -27,6 +24,7 @@
    except where under 4 bytes of the share are left.
 8. `:too_late` always means that the ring is frozen.
 9. A record that's too large for the whole ring is only counted, and never freezes it.
+10. `was_triggered` is true exactly when some call of `trigger` has returned true.
 
 ## Other rules
 

@@ -41,6 +41,7 @@ demo/ records a simulated ride until a wheel bearing seizes, and prints the log:
 | `freeze()` | Freezes the ring now. |
 | `records()` | Iterates over what's held, oldest first. A record has `size()`, `is_after_trigger`, `bytes()` for a copy, and `parts()` for two slices of the ring itself. |
 | `counts()` | Returns `offered`, `held`, `overwritten` and `refused`. |
+| `was_triggered` | A field that's true once a call of `trigger` has returned true, and can be read in any phase at no cost. It tells an emergency stop from a ring that was only frozen by hand, even if nothing was stored afterwards. |
 | `phase`, `share`, `share_left`, `offered`, `refused` | Fields that can be read at no cost. The phase is `:armed`, `:triggered` or `:frozen`. `share` is the whole share in bytes. `share_left` is its unused bytes, and freezing doesn't clear it. |
 
 A record takes up its own size plus 4 bytes, in both the ring and the share, and nothing is wasted
@@ -82,6 +83,7 @@ These hold for every size of ring and record, and any order of calls.
   `parts()` joined together.
 - Only the oldest are missing, and only as many as have to go for the rest to fit.
 - A record is marked `is_after_trigger` exactly when it was stored after the trigger.
+- `was_triggered` is true exactly when some call of `trigger` has returned true.
 - Nothing that's stored after a trigger is ever overwritten. Nor are the newest records from before
   it, for as far back as they fit in the ring less the share.
 - Each record offered is counted exactly once. `held` is the number that `records()` gives,

@@ -29,6 +29,8 @@ pub type Phase = armed | triggered | frozen
 pub type Recorder {
   ring: Ring<sector_size>,
   pub readonly phase: Phase = :armed,
+  // Whether any call of `trigger` has returned true, even if nothing was stored after it.
+  pub readonly was_triggered: Bool = false,
   // How many bytes of the ring recording may fill after a trigger.
   pub readonly share: Size,
   // The bytes of the share that no record or its overhead has used, even once the ring is frozen.
@@ -42,7 +44,8 @@ pub type Recorder {
   // Each record that wasn't refused went into the ring.
   claim @offered == @ring.history.size + @refused
   claim 0 <= @stored_after_trigger <= @ring.history.size
-  claim if @phase is :armed { @stored_after_trigger == 0 }
+  claim if not @was_triggered { @stored_after_trigger == 0 }
+  claim @phase is :frozen or @was_triggered == (@phase is :triggered)
 
   // All that's stored after a trigger fits in the share.
   claim space_for(@run_on()) + @share_left == @share and @share <= @ring.capacity()
@@ -73,6 +76,9 @@ pub type Recorder {
   claim every pub method {
     if old @phase is not :armed { @phase is not :armed and @share_left <= old @share_left }
   }
+
+  // Only `trigger` changes whether there was one.
+  claim every pub method except [trigger] { @was_triggered == old @was_triggered }
 
   // Only `append` changes the records or their counts.
   claim every pub method except [append] {
@@ -114,6 +120,7 @@ pub fn Recorder.new(capacity: Capacity, percent_after: Percent) -> Recorder {
   claim never panics
   claim terminates
   claim result.phase is :armed and result.offered == 0 and result.refused == 0
+  claim not result.was_triggered
   claim result.lead_up() == [] and result.run_on() == []
   claim result.max_record_size() == capacity - 4
   claim result.share_left * 100 <= capacity * percent_after < (result.share_left + 1) * 100
@@ -237,6 +244,7 @@ pub fn Recorder.trigger(edit self) -> Bool {
   claim never panics
   claim terminates
   claim result == (old @phase is :armed)
+  claim @was_triggered == (result or old @was_triggered)
   claim if result {
     @phase == if @share_left < 4 { Phase.frozen } else { Phase.triggered }
   } else {
@@ -246,6 +254,7 @@ pub fn Recorder.trigger(edit self) -> Bool {
   if @phase is not :armed { return false }
 
   @phase = :triggered
+  @was_triggered = true
   @freeze_if_share_is_spent()
   true
 }

@@ -187,6 +187,30 @@ test "a ring that's frozen by hand is proof against writes and triggers" {
   expect recorder.texts_after_trigger().size == if was_triggered { 1 } else { 0 }
 }
 
+test "a trigger is remembered even if it leaves no room for a record" {
+  var recorder = Recorder.new(100, percent_after: 0)
+  _ = recorder.append("loop")
+  expect not recorder.was_triggered
+  expect recorder.trigger() and recorder.phase == :frozen and recorder.was_triggered
+  expect recorder.texts() == ["loop"] and recorder.texts_after_trigger() == []
+}
+
+test "a trigger that comes after a freeze doesn't count" {
+  var recorder = Recorder.new(100, percent_after: 40)
+  _ = recorder.append("loop")
+  recorder.freeze()
+  expect not recorder.trigger() and not recorder.was_triggered
+}
+
+test "a trigger is remembered through a freeze and a second trigger" {
+  var recorder = Recorder.new(100, percent_after: 40)
+  _ = recorder.append("loop")
+  _ = recorder.trigger()
+  recorder.freeze()
+  expect recorder.was_triggered
+  expect not recorder.trigger() and recorder.was_triggered
+}
+
 test "whatever follows a trigger, the rest of the ring keeps what led up to it" (
   percent_after: Percent,
   aftermath: List<List<u8>>,

@@ -96,19 +96,20 @@ pub fn emergency_stop(
   log
 }
 
-// Whatever a ride offers, a ring that froze by itself has recorded the stop: what follows the
+// Whatever a ride offers, a ring that froze by itself has recorded a stop: what follows the
 // trigger fills at least half of the share, or leaves no room in it for even an empty record.
 pub fn whole_ride(capacity: Capacity, percent_after: Percent, calls: [Call]) -> Recorder {
   spec share = capacity * percent_after / 100
   claim if result.phase is :frozen and not calls.has(:freeze) {
-    2 * space_for(result.run_on()) >= share or space_for(result.run_on()) + 4 > share
+    result.was_triggered
+      and (2 * space_for(result.run_on()) >= share or space_for(result.run_on()) + 4 > share)
   }
 
   var recorder = Recorder.new(capacity, percent_after)
   for call in calls {
     invariant recorder.share == share
     invariant if recorder.phase is :frozen and not calls.has(:freeze) {
-      2 * recorder.share_left <= share or recorder.share_left < 4
+      recorder.was_triggered and (2 * recorder.share_left <= share or recorder.share_left < 4)
     }
 
     make(edit recorder, call)

@@ -10,6 +10,7 @@ type Model {
   capacity: Int,
   percent_after: Int,
   phase: Phase = :armed,
+  was_triggered: Bool = false,
   held: List<Entry> = [],
   bytes_written: Int = 0,
   offered: Int = 0,
@@ -61,6 +62,7 @@ fn Model.append(edit self, record: [u8]) -> Outcome {
 fn Model.trigger(edit self) -> Bool {
   if @phase is not :armed { return false }
   @phase = if @fits_in_share([]) { :triggered } else { :frozen }
+  @was_triggered = true
   true
 }
 
@@ -89,7 +91,7 @@ fn expect_same(recorder: Recorder, model: Model) {
   })
 
   expect held == model.held
-  expect recorder.phase == model.phase
+  expect recorder.phase == model.phase and recorder.was_triggered == model.was_triggered
   expect recorder.counts() == Counts {
     offered: model.offered,
     held: model.held.size,
