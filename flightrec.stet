@@ -211,9 +211,15 @@ inline fn Recorder.outcome_for(self, record_size: Size) -> Outcome {
   match @phase {
     :armed => :stored
     :triggered if record_overhead + record_size <= @share_left => :stored
-    :triggered if 2 * @share_left > @share => :too_large
-    :triggered | :frozen => :too_late
+    :triggered => outcome_of_overrun(@share, @share_left)
+    :frozen => :too_late
   }
+}
+
+// Keep this test out of the arms of `outcome_for`. As a guard there, it costs the fast path of
+// `append` a register, and bench/day.stet about 4%.
+fn outcome_of_overrun(share: Size, share_left: Size) -> Outcome {
+  if 2 * share_left > share { :too_large } else { :too_late }
 }
 
 // Counts a record and pushes it, and if it comes after a trigger, charges it to the share.
