@@ -96,6 +96,8 @@ These hold for every size of ring and record, and any order of calls.
   means that the ring is frozen.
 - Unless you call `freeze`, the ring freezes exactly when described above. That's never with more
   than half of the share unused, except where under 4 bytes of it are left.
+- After a trigger, records that each take up at most half of the share always freeze the ring, by
+  the time that they add up to more than the share.
 - Once the ring is frozen, no call changes a byte of it, moves the trigger's mark or thaws it.
 - To find the oldest record, `counts()` and `records()` read at most 8,192 records' sizes, each
   within 32 KiB of where the next record will go. That bounds the walk, and isn't a limit on time.

@@ -118,6 +118,26 @@ pub fn whole_ride(capacity: Capacity, percent_after: Percent, calls: [Call]) -> 
   recorder
 }
 
+// Skipping can't keep a ring from freezing while the ride goes on offering readings that take up no
+// more than half of the share.
+pub fn steady_readings(edit recorder: Recorder, readings: [List<u8>]) {
+  require recorder.phase is :triggered
+  claim if readings.all(reading => 2 * (reading.size + 4) <= recorder.share)
+      and space_for(readings) > recorder.share {
+    recorder.phase is :frozen
+  }
+
+  for done, reading in readings {
+    invariant recorder.phase is not :armed and recorder.share == (old recorder).share
+    invariant if readings.all(each => 2 * (each.size + 4) <= recorder.share) {
+      recorder.phase is :frozen
+        or space_for(readings[..done]) + recorder.share_left <= recorder.share
+    }
+
+    _ = recorder.append(reading)
+  }
+}
+
 // A frozen log reads the same, whatever calls follow.
 pub fn after_freezing(recorder: Recorder, later: [Call]) -> List<Line> {
   claim result == read_log(recorder)
