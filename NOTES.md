@@ -2,13 +2,7 @@
 
 ## Open questions
 
-- **Must some of what led up to the trigger always survive?** The run-on gets its whole share first.
-  So it may overwrite all of the lead-up if the share is 100%, or if the last record before the
-  trigger doesn't fit in the rest of the ring. The alternative is to freeze early to keep that
-  record.
-- **What if the ride goes quiet after the trigger?** The share is measured in bytes, and the
-  recorder has no clock, so it would wait. The control program calls `freeze` when it has no more to
-  say. The alternative is a time limit, for which each call would have to be given the time.
+None.
 
 ## Rules that must always hold
 
@@ -25,6 +19,9 @@
 8. `:too_late` always means that the ring is frozen.
 9. A record that's too large for the whole ring is only counted, and never freezes it.
 10. `was_triggered` is true exactly when some call of `trigger` has returned true.
+11. The run-on gets its whole share, even if that costs all of the lead-up.
+12. The recorder has no clock. If the ride goes quiet after a trigger, or offers only records that
+    are skipped, it waits for the control program to call `freeze`.
 
 ## Other rules
 

@@ -51,12 +51,19 @@ then, a record that fits in the ring but not in what's left of the share is refu
 - If more than half of the share is unused, it's `:too_large`, and recording goes on.
 - If half or less is unused, it's `:too_late`, and the ring freezes.
 
-A `:too_large` record is only counted. It uses none of the share, pushes nothing out and never
-freezes the ring.
+A `:too_large` record is only counted. It uses none of the share, pushes nothing out and leaves no
+mark in the log where it would have been.
 
-Make the share much larger than your longest report. Leave the rest of the ring much larger than
-that too, or a report from just before the trigger can be overwritten, along with all that came
-before it.
+## Limits
+
+- **A long report can be lost.** One that's too large for the whole ring is only counted, in any
+  phase, and never freezes it. After a trigger it also has to fit in what's left of the share, so
+  make the share much larger than your longest report.
+- **The run-on gets its whole share, even if that costs all of the lead-up.** That can happen if the
+  share is 100%, or if the last record before the trigger doesn't fit in the rest of the ring. So
+  leave the rest much larger than your longest report too.
+- **The recorder has no clock.** If the ride goes quiet after a trigger, or offers only records that
+  are skipped as `:too_large`, the ring doesn't freeze until your program calls `freeze`.
 
 ## Speed
 

@@ -82,6 +82,14 @@ test "the run-on can push out all of the lead-up, if its last record is longer t
   expect recorder.texts() == ["halted"]
 }
 
+test "a share of 100% can push out all of the lead-up" {
+  var recorder = Recorder.new(16, percent_after: 100)
+  _ = recorder.offer(["loop", "turn"])
+  _ = recorder.trigger()
+  expect recorder.offer(["skid", "halt"]) == [:stored, :stored]
+  expect recorder.phase == :frozen and recorder.texts() == ["skid", "halt"]
+}
+
 test "a report that overruns the whole share uses none of it, and pushes nothing out" {
   var recorder = Recorder.new(20, percent_after: 50)
   _ = recorder.offer(["loop", "turn"])
@@ -157,6 +165,19 @@ test "a record that's too large for the ring doesn't freeze it, even late in the
   expect recorder.offer_sizes([26, 97]) == [:stored, :too_large]
   expect recorder.phase == :triggered and recorder.share_left == 10
   expect recorder.offer_sizes([6]) == [:stored] and recorder.phase == :frozen
+}
+
+test "a ring that's offered only records that it skips waits to be frozen by hand" {
+  var recorder = triggered(100, percent_after: 40)
+  for _ in 0..1000 {
+    expect recorder.offer_sizes([37, 97]) == [:too_large, :too_large]
+  }
+
+  expect recorder.phase == :triggered and recorder.share_left == 40
+
+  recorder.freeze()
+  expect recorder.phase == :frozen and recorder.was_triggered
+  expect recorder.counts() == Counts { offered: 2000, held: 0, overwritten: 0, refused: 2000 }
 }
 
 test "once the ring is frozen by hand, a record that overruns the unused share is too late" {

@@ -15,6 +15,8 @@ fn is_wheel_dragging(speeds: Speeds) -> Bool {
   speeds.any(slow => speeds.any(fast => Int(slow) * 100 < Int(fast) * 80))
 }
 
+// The wheel readings never stop, and each takes up under half of the share, so the ring is sure to
+// freeze after the trigger. A ride without such readings would have to call `freeze`.
 fn run_ride(edit recorder: Recorder) {
   var train = Ride.new()
   while recorder.phase is not :frozen {
