@@ -2,10 +2,23 @@
 // so it's kept out of test/.
 import flightrec { Counts, Recorder }
 
-fn main() {
+// The largest record is skipped while over half of the share is unused, and too late at just half.
+fn check_overrun(largest: [u8]) {
   var recorder = Recorder.new(1 << 32, percent_after: 100)
-  noise = List.filled_by(recorder.max_record_size() + 1, i => u8(i % 251))
+  _ = recorder.trigger()
+  _ = recorder.append(largest[..(1 << 31) - 8])
+  if recorder.append(largest) != :too_large { panic("the overrun wasn't skipped") }
+  if recorder.append("") != :stored { panic("the recording didn't go on") }
+  if recorder.append(largest) != :too_late { panic("the overrun didn't freeze the ring") }
+}
+
+fn main() {
+  noise = List.filled_by((1 << 32) - 3, i => u8(i % 251))
   largest = noise[1..]
+  check_overrun(largest)
+
+  var recorder = Recorder.new(1 << 32, percent_after: 100)
+  if largest.size != recorder.max_record_size() { panic("the largest record has another size") }
 
   _ = recorder.append("moves the next record off the start of the ring")
   _ = recorder.trigger()
