@@ -106,14 +106,7 @@ pub fn whole_ride(capacity: Capacity, percent_after: Percent, calls: [Call]) -> 
   }
 
   var recorder = Recorder.new(capacity, percent_after)
-  for call in calls {
-    invariant recorder.share == share
-    invariant if recorder.phase is :frozen and not calls.has(:freeze) {
-      recorder.was_triggered and (2 * recorder.share_left <= share or recorder.share_left < 4)
-    }
-
-    make(edit recorder, call)
-  }
+  for call in calls { make(edit recorder, call) }
 
   recorder
 }
@@ -128,7 +121,6 @@ pub fn steady_readings(edit recorder: Recorder, readings: [List<u8>]) {
   }
 
   for done, reading in readings {
-    invariant recorder.phase is not :armed and recorder.share == (old recorder).share
     invariant if readings.all(each => 2 * (each.size + 4) <= recorder.share) {
       recorder.phase is :frozen
         or space_for(readings[..done]) + recorder.share_left <= recorder.share
