@@ -22,6 +22,14 @@ None.
 11. The run-on gets its whole share, even if that costs all of the lead-up.
 12. The recorder has no clock. If the ride goes quiet after a trigger, or offers only records that
     are skipped, it waits for the control program to call `freeze`.
+13. Only a frozen recorder can begin a save. One that's taken to its end opens as exactly the log
+    that the recorder held when it began, whatever the pieces' sizes and the calls between them.
+14. Saving never changes the records, counts or phase.
+15. Saving allocates nothing. Beginning costs about as much as reading the counts, and a piece takes
+    time in proportion to its own size, however large the ring or the record.
+16. Opening never panics, and refuses any log that's been cut short or has one byte changed.
+17. Opening takes time and memory in proportion to the bytes given, whatever numbers they state.
+18. The package touches no files, and the demo never replaces one.
 
 ## Other rules
 
@@ -32,3 +40,11 @@ None.
   large for the ring is still called `:too_large`, and any other is `:too_late`, however much of the
   share is unused.
 - A recorder has one owner and no lock, so a program with several writers has to take turns.
+- A save is over once its last byte has been taken. A short piece leaves the rest of the buffer as
+  it was.
+- A log opens unless README.md calls it impossible, even if no recorder would have written it, such
+  as one that has overwritten records and holds none.
+- The demo's `show` gives each record one line. One that isn't the ride's is shown whole, as text if
+  it's all printable and otherwise in hex. The ride's records are known only by their shape, so
+  another program's record that has the same shape is shown as the ride's.
+- The demo exits with 2 for wrong arguments, and with 1 for any other failure.
