@@ -43,6 +43,9 @@ demo/ records a simulated ride until a wheel bearing seizes, and prints the log:
 | `counts()` | Returns `offered`, `held`, `overwritten` and `refused`. |
 | `was_triggered` | A field that's true once a call of `trigger` has returned true, and can be read in any phase at no cost. It tells an emergency stop from a ring that was only frozen by hand, even if nothing was stored afterwards. |
 | `phase`, `share`, `share_left`, `offered`, `refused` | Fields that can be read at no cost. The phase is `:armed`, `:triggered` or `:frozen`. `share` is the whole share in bytes. `share_left` is its unused bytes, and freezing doesn't clear it. |
+| `begin_save()` | Begins a save of the log, or starts it over. Returns false, and changes nothing, unless the ring is frozen. |
+| `save_piece(edit buffer)` | Fills a buffer of any size with the save's next bytes, and returns how many. Only the last piece may be short. It's 0 with no save under way. |
+| `save_remaining()` | Returns how many bytes of the save remain, or 0 with none under way. |
 
 A record takes up its own size plus 4 bytes, in both the ring and the share, and nothing is wasted
 at the ring's end. After a trigger, the ring freezes when the share has under 4 bytes left. Until
@@ -53,6 +56,40 @@ then, a record that fits in the ring but not in what's left of the share is refu
 
 A `:too_large` record is only counted. It uses none of the share, pushes nothing out and leaves no
 mark in the log where it would have been.
+
+## Saving a log
+
+A frozen recorder gives out its log in pieces, so that the control loop can take one on each turn.
+Any other call may come between them, and the saved counts are those from when the save began. The
+package touches no files, so where the pieces go is up to you:
+
+```stet
+var buffer = [u8(0); 4096]
+if recorder.begin_save() {
+  while recorder.save_remaining() > 0 {
+    size = recorder.save_piece(edit buffer)
+    file.add(buffer[..size])
+  }
+}
+```
+
+## The format of a log
+
+Numbers are unsigned and little-endian.
+
+| Offset | Bytes | What |
+|-|-|-|
+| 0 | 4 | The letters `RCFR` |
+| 4 | 1 | The version, which is 1 |
+| 5 | 1 | `was_triggered`, as 1 or 0 |
+| 6 | 8 | The capacity |
+| 14 | 8 | The share |
+| 22 | 8 | Records held |
+| 30 | 8 | How many of those came after the trigger, which are the last ones |
+| 38 | 8 | Records overwritten |
+| 46 | 8 | Records refused |
+| 54 | | Each held record, oldest first: its size in 4 bytes, and then its bytes |
+| | 4 | The CRC-32 (gzip's) of all that came before |
 
 ## Limits
 

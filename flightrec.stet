@@ -6,7 +6,9 @@ pub module
 must only panic explicitly
 
 import ./history { entries, lost_count, space_for }
+import ./log_format { Header }
 import ./ring { Ring }
+import ./saving { Save }
 
 // The bytes that each record takes up in the ring, beyond its own.
 pub const record_overhead = ring.link_size
@@ -38,6 +40,7 @@ pub type Recorder {
   pub readonly offered: Int = 0,
   pub readonly refused: Int = 0,
   stored_after_trigger: Int = 0,
+  save: Save? = none,  // The latest one, which may have been taken to its end.
 }
   claim 0 <= @refused <= @offered
 
@@ -314,6 +317,40 @@ pub fn Recorder.records(self) -> Records {
 
   proof history.run_on_costs_only_its_share(@lead_up(), @run_on(), @share, @ring.capacity())
   Records { reader: @ring.reader(@stored()), after_trigger: @stored_after_trigger }
+}
+
+// Begins a save of the log as it is now, in place of any earlier save. Returns false, and changes
+// nothing, unless the recorder is frozen. Like `counts`, it walks at most 32 KiB of the ring.
+pub fn Recorder.begin_save(edit self) -> Bool {
+  if @phase is not :frozen { return false }
+
+  reader = @ring.reader(@stored())
+  header = Header {
+    was_triggered: @was_triggered,
+    capacity: @ring.capacity(),
+    share: @share,
+    held: reader.remaining,
+    after_trigger: @stored_after_trigger,
+    overwritten: @stored() - reader.remaining,
+    refused: @refused,
+  }
+
+  @save = Save.new(header, @ring, reader.bookmark())
+  true
+}
+
+// Puts the save's next bytes at the start of `buffer`, and returns how many. They fill it unless
+// fewer remain.
+pub fn Recorder.save_piece(edit self, edit buffer: [u8]) -> Size {
+  edit save = @save else return 0
+  size = min(buffer.size, save.remaining())
+  save.fill(@ring, edit buffer[..size])
+  size
+}
+
+// How many bytes `save_piece` has yet to give, which is 0 with no save under way.
+pub fn Recorder.save_remaining(self) -> Size {
+  if @save is some(save) { save.remaining() } else { 0 }
 }
 
 // The last `after_trigger` of the reader's records were stored after the trigger.

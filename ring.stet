@@ -259,6 +259,32 @@ pub Reader is Iterator {
   }
 }
 
+// A reader's place. It doesn't borrow the ring, but it's only good until the next push.
+pub type Bookmark { at: Size, previous_size: u32, remaining: Int } where remaining >= 0
+
+pub fn Reader.bookmark(self) -> Bookmark {
+  Bookmark { at: @at, previous_size: @previous_size, remaining: @remaining }
+}
+
+// Carries on from a bookmark, with no walk.
+pub fn Ring.reader_at(self, bookmark: Bookmark) -> Reader {
+  Reader {
+    bytes: @bytes,
+    at: bookmark.at,
+    previous_size: bookmark.previous_size,
+    remaining: bookmark.remaining,
+    head: proof_only(@head),
+    history: proof_only(@history),
+  }
+}
+
+// How much of the ring the records from a bookmark on take up. This needs no walk either.
+pub fn Ring.space_from(self, bookmark: Bookmark) -> Size {
+  if bookmark.remaining == 0 { return 0 }
+
+  if bookmark.at < @head { @head - bookmark.at } else { @head - bookmark.at + @bytes.size }
+}
+
 fn link_at(bytes: [u8], at: Size) -> u32 {
   require link_size <= bytes.size, at < bytes.size
   claim result.le_bytes() == unrolled(bytes, at)[..link_size]

@@ -1,0 +1,41 @@
+// What the tests of saving and of opening share.
+import codec
+import flightrec { Recorder }
+
+pub fn from_hex(text: Str) -> List<u8> {
+  codec.from_hex(text.words().list().join("")) else panic("that isn't hex")
+}
+
+// A recorder that has overwritten one record and refused another.
+pub fn stopped() -> Recorder {
+  var recorder = Recorder.new(24, percent_after: 50)
+  for record in ["aaaa", "bbbb", "cc"] { _ = recorder.append(record) }
+  _ = recorder.trigger()
+  for record in ["STOP", "x"] { _ = recorder.append(record) }
+  recorder
+}
+
+// The log of `stopped()`.
+pub fn stop_log() -> List<u8> {
+  from_hex("""
+    52 43 46 52 01 01
+    18 00 00 00 00 00 00 00   0c 00 00 00 00 00 00 00   03 00 00 00 00 00 00 00
+    01 00 00 00 00 00 00 00   01 00 00 00 00 00 00 00   01 00 00 00 00 00 00 00
+    04 00 00 00 62 62 62 62   02 00 00 00 63 63   04 00 00 00 53 54 4f 50
+    f5 4a a7 43
+    """)
+}
+
+pub fn take_piece(edit recorder: Recorder, buffer_size: Size) -> List<u8> {
+  var buffer = List.filled(buffer_size, u8(0xee))
+  size = recorder.save_piece(edit buffer)
+  expect buffer[size..].all(byte => byte == 0xee)
+  buffer[..size]
+}
+
+pub fn save_whole(edit recorder: Recorder, buffer_size: Size = 4096) -> List<u8> {
+  expect recorder.begin_save()
+  var log = List<u8>()
+  while recorder.save_remaining() > 0 { log.extend(take_piece(edit recorder, buffer_size)) }
+  log
+}
