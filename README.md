@@ -46,6 +46,7 @@ demo/ records a simulated ride until a wheel bearing seizes, and prints the log:
 | `begin_save()` | Begins a save of the log, or starts it over. Returns false, and changes nothing, unless the ring is frozen. |
 | `save_piece(edit buffer)` | Fills a buffer of any size with the save's next bytes, and returns how many. Only the last piece may be short. It's 0 with no save under way. |
 | `save_remaining()` | Returns how many bytes of the save remain, or 0 with none under way. |
+| `SavedLog.open(bytes)` | Opens a saved log, or fails with a `BadLog`. The log has `records()`, `counts()`, `capacity`, `share`, `share_left` and `was_triggered`, and can only be read. |
 
 A record takes up its own size plus 4 bytes, in both the ring and the share, and nothing is wasted
 at the ring's end. After a trigger, the ring freezes when the share has under 4 bytes left. Until
@@ -73,6 +74,10 @@ if recorder.begin_save() {
 }
 ```
 
+`SavedLog.open(bytes)` reads it back, in any program. Its records and counts are a `Record` and a
+`Counts`, like a recorder's, so the same code prints both. To take either's `records()`, ask for an
+`Iterator of Record`.
+
 ## The format of a log
 
 Numbers are unsigned and little-endian.
@@ -90,6 +95,23 @@ Numbers are unsigned and little-endian.
 | 46 | 8 | Records refused |
 | 54 | | Each held record, oldest first: its size in 4 bytes, and then its bytes |
 | | 4 | The CRC-32 (gzip's) of all that came before |
+
+Bad bytes give no records, and the first of these reasons that applies:
+
+- `:not_a_log`: they don't begin with `RCFR`.
+- `:unknown_version`: they have a version byte, and it isn't 1.
+- `:damaged`: the log is cut short, has bytes left over, fails its checksum or is impossible.
+
+A log is impossible just where:
+
+- the trigger's byte is over 1, or is 0 with records after the trigger;
+- the capacity is outside 4 bytes to 4 GiB, or the share exceeds it;
+- more records came after the trigger than are held;
+- the records, at their size plus 4 each, exceed the capacity, or those after the trigger exceed the
+  share;
+- held, overwritten and refused add up to 2^63 or more.
+
+The checksum catches accidents. It can't show that nobody has edited a log on purpose.
 
 ## Limits
 

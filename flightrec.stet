@@ -5,8 +5,10 @@ pub module
 
 must only panic explicitly
 
+part opening
+
 import ./history { entries, lost_count, space_for }
-import ./log_format { Header }
+import ./log_format { Header, skip_records }
 import ./ring { Ring }
 import ./saving { Save }
 
@@ -380,7 +382,7 @@ pub Records is Iterator {
   }
 }
 
-// One record, borrowed from the ring.
+// One record, borrowed from the ring or from a saved log.
 pub type Record { front: [u8], back: [u8], pub readonly is_after_trigger: Bool }
 
 pub spec fn Record.entry(self) -> Entry {

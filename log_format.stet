@@ -1,5 +1,7 @@
 // The bytes of a saved log, as README.md gives them: a header, the records and a checksum.
 
+import crc
+
 pub const magic = "RCFR"
 pub const version: u8 = 1
 pub const header_size = 54
@@ -32,4 +34,49 @@ pub fn Header.encode(self) -> [u8; header_size] {
   bytes.store_le64(38, u64(@overwritten))
   bytes.store_le64(46, u64(@refused))
   bytes
+}
+
+// Reads what follows the version. It's none if a field has a value that a Header can't hold.
+pub fn Header.decode(bytes: [u8]) -> Header? {
+  require bytes.size >= header_size
+
+  if bytes[5] > 1 { return none }
+
+  Header {
+    was_triggered: bytes[5] == 1,
+    capacity: try Count.of(bytes.load_le64(6)),
+    share: try Count.of(bytes.load_le64(14)),
+    held: try Count.of(bytes.load_le64(22)),
+    after_trigger: try Count.of(bytes.load_le64(30)),
+    overwritten: try Count.of(bytes.load_le64(38)),
+    refused: try Count.of(bytes.load_le64(46)),
+  }
+}
+
+// It's false if there isn't room for both a header and a checksum.
+pub fn has_right_checksum(log: [u8]) -> Bool {
+  checksum_at = log.size - checksum_size
+  checksum_at >= header_size and log.load_le32(checksum_at) == crc.crc32(0, log[..checksum_at])
+}
+
+// The part of a log that has the records.
+pub fn body_of(log: [u8]) -> [u8] {
+  require log.size >= header_size + checksum_size
+
+  log[header_size..log.size - checksum_size]
+}
+
+// Returns the first record and all that follows it, or none if there isn't a whole one.
+pub fn cut_record(body: [u8]) -> ([u8], [u8])? {
+  end = prefix_size + Int(try body.le32(0))
+  if end > body.size { return none }
+
+  (body[prefix_size..end], body[end..])
+}
+
+// Returns what follows the first `count` records, or none as soon as the bytes run out.
+pub fn skip_records(body: [u8], count: Count) -> [u8]? {
+  var rest = body
+  for _ in 0..count { rest = (try cut_record(rest)).1 }
+  rest
 }
