@@ -1,6 +1,6 @@
 // Reads back records of sizes that the other tests don't reach: every size up to 100,000 bytes, and
 // some of 16 MiB or more, which need all four bytes of a link.
-import flightrec { Counts, Recorder }
+import flightrec { Counts, Recorder, SavedLog }
 import random
 
 const swept_sizes = 100_000
@@ -52,6 +52,17 @@ fn check_huge(huge: [u8], before_end: Size, noise: [u8]) {
   store(edit recorder, noise[..huge_capacity - before_end - (4 + brief.size) - 4])
   for record in [brief, huge, brief] { store(edit recorder, record) }
   check(recorder, [brief, huge, brief])
+  check_saved(edit recorder, [brief, huge, brief])
+}
+
+fn check_saved(edit recorder: Recorder, expected: [[u8]]) {
+  recorder.freeze()
+  _ = recorder.begin_save()
+  var bytes = List.filled(recorder.save_remaining(), u8(0))
+  _ = recorder.save_piece(edit bytes)
+
+  log = SavedLog.open(bytes)
+  if log.records().map(record => record.parts().0) != expected { panic("the saved log differs") }
 }
 
 fn main() {

@@ -1,7 +1,9 @@
 // Compares the recorder with a plain list of records, which is written from the spec and the README
 // and calls nothing of the package's.
-import flightrec { Counts, Outcome, Percent, Phase, Recorder }
+import crc
+import flightrec { Counts, Outcome, Percent, Phase, Recorder, SavedLog }
 import random
+import ./logs { save_whole, take_piece }
 
 // `before_end` is how much of the record comes before the end of the ring cuts it.
 type Entry { bytes: List<u8>, before_end: Int, is_after_trigger: Bool }
@@ -16,9 +18,12 @@ type Model {
   offered: Int = 0,
   overwritten: Int = 0,
   refused: Int = 0,
+  unsaved: List<u8> = [],
 }
 
 fn space_for(record: [u8]) -> Int { record.size + 4 }
+
+fn Model.share(self) -> Int { @capacity * @percent_after / 100 }
 
 fn Model.share_used(self) -> Int {
   @held.filter(entry => entry.is_after_trigger).sum(entry => space_for(entry.bytes))
@@ -29,7 +34,7 @@ fn Model.fits_in_share(self, record: [u8]) -> Bool {
 }
 
 fn Model.is_share_mostly_unused(self) -> Bool {
-  unused = @capacity * @percent_after / 100 - @share_used()
+  unused = @share() - @share_used()
   unused > @share_used()
 }
 
@@ -66,7 +71,37 @@ fn Model.trigger(edit self) -> Bool {
   true
 }
 
-type Step = append(List<u8>) | trigger | freeze
+fn Model.counts(self) -> Counts {
+  Counts { offered: @offered, held: @held.size, overwritten: @overwritten, refused: @refused }
+}
+
+// The model writes out the whole log as a save begins, and then hands it over from the front.
+fn Model.begin_save(edit self) -> Bool {
+  if @phase is not :frozen { return false }
+
+  var log = concat(["RCFR", [1, u8(@was_triggered)]])
+  after_trigger = @held.count(entry => entry.is_after_trigger)
+  for number in [@capacity, @share(), @held.size, after_trigger, @overwritten, @refused] {
+    log.put_le64(u64(number))
+  }
+
+  for entry in @held {
+    log.put_le32(u32(entry.bytes.size))
+    log.extend(entry.bytes)
+  }
+
+  log.put_le32(crc.crc32(0, log))
+  @unsaved = log
+  true
+}
+
+fn Model.take_piece(edit self, buffer_size: Size) -> List<u8> {
+  piece = copy @unsaved.first_items(buffer_size)
+  @unsaved.remove_range(0, piece.size)
+  piece
+}
+
+type Step = append(List<u8>) | trigger | freeze | begin_save | save_piece(u8)
 
 fn check_steps(capacity: Int, percent_after: Percent, steps: [Step]) {
   var recorder = Recorder.new(capacity, percent_after), model = Model { capacity, percent_after }
@@ -78,10 +113,15 @@ fn check_steps(capacity: Int, percent_after: Percent, steps: [Step]) {
         recorder.freeze()
         model.phase = :frozen
       }
+      :begin_save => expect recorder.begin_save() == model.begin_save()
+      :save_piece(size) => expect take_piece(edit recorder, size) == model.take_piece(size)
     }
 
     expect_same(recorder, model)
   }
+
+  recorder.freeze()
+  expect_same_log(SavedLog.open(save_whole(edit recorder)), model)
 }
 
 fn expect_same(recorder: Recorder, model: Model) {
@@ -92,12 +132,16 @@ fn expect_same(recorder: Recorder, model: Model) {
 
   expect held == model.held
   expect recorder.phase == model.phase and recorder.was_triggered == model.was_triggered
-  expect recorder.counts() == Counts {
-    offered: model.offered,
-    held: model.held.size,
-    overwritten: model.overwritten,
-    refused: model.refused,
-  }
+  expect recorder.counts() == model.counts()
+  expect recorder.save_remaining() == model.unsaved.size
+}
+
+fn expect_same_log(log: SavedLog, model: Model) {
+  expect log.records().map(record => (record.bytes(), record.is_after_trigger))
+    == model.held.map(entry => (entry.bytes, entry.is_after_trigger))
+  expect log.counts() == model.counts() and log.was_triggered == model.was_triggered
+  expect log.capacity == model.capacity and log.share == model.share()
+  expect log.share_left == model.share() - model.share_used()
 }
 
 type SmallCapacity = Int where 4 <= it <= 100
@@ -141,4 +185,42 @@ test "they agree in rings of several sectors" {
   }
 
   check_steps(capacity, 50, steps)
+}
+
+test "they agree on a save after many laps, whatever calls come between its pieces" {
+  var rng = random.new(u64(each(0..200)))
+  capacity = rng.between(4, 300)
+  trigger_at = rng.between(40, 65)
+  var steps = List<Step>()
+  for at in 0..60 {
+    if at == trigger_at { steps.push(:trigger) }
+    steps.push(:append(rng.bytes(rng.between(0, capacity / 5))))
+  }
+
+  steps.extend([:freeze, :begin_save])
+  for _ in 0..100 {
+    steps.push(match rng.below(50) {
+      0 => Step.begin_save
+      1..=3 => Step.trigger
+      4..=6 => Step.freeze
+      7..=19 => Step.append(rng.bytes(rng.between(0, capacity)))
+      else => Step.save_piece(u8(rng.below(20)))
+    })
+  }
+
+  check_steps(capacity, rng.between(0, 100), steps)
+}
+
+// The first record only moves the other two round the ring, which they may fill exactly.
+test "they agree on a save wherever the end of the ring and the end of a piece fall" {
+  for first in 0..=16 {
+    for last in 0..=9 {
+      for piece in [u8(1), 3, 7, 100] {
+        appends =
+          [first, 3, last].map(size => Step.append("abcdefghijklmnop".bytes.last_items(size)))
+        pieces = List.filled(80 / Int(piece) + 1, Step.save_piece(piece))
+        check_steps(20, 50, appends + [:freeze, :begin_save] + pieces)
+      }
+    }
+  }
 }
