@@ -31,6 +31,9 @@ demo/ records a simulated ride until a wheel bearing seizes, and prints the log:
 
     stet build demo/main.stet -o tmp/demo && tmp/demo
 
+`tmp/demo save FILE` writes that log to a new file instead, and `tmp/demo show FILE` prints any
+saved log.
+
 ## Calls
 
 | Call | What it does |

@@ -1,6 +1,8 @@
 // A ride's control program. It records a simulated ride until an emergency stop freezes the
-// recorder, and then prints what the engineers would see.
-import flightrec { Recorder }
+// recorder, and then prints what the engineers would see. With `save FILE` it writes the log to a
+// new file instead, which `show FILE` prints.
+import flightrec { Counts, Record, Recorder, SavedLog }
+import io
 import ./ride { Ride, Speeds }
 import ./telemetry
 
@@ -17,8 +19,8 @@ fn is_wheel_dragging(speeds: Speeds) -> Bool {
 
 // The wheel readings never stop, and each takes up under half of the share, so the ring is sure to
 // freeze after the trigger. A ride without such readings would have to call `freeze`.
-fn run_ride(edit recorder: Recorder) {
-  var train = Ride.new()
+fn run_ride() -> Recorder {
+  var recorder = Recorder.new(capacity, percent_after), train = Ride.new()
   while recorder.phase is not :frozen {
     if train.step() is some(section) {
       telemetry.log_message(edit recorder, train.time, section.name)
@@ -33,11 +35,13 @@ fn run_ride(edit recorder: Recorder) {
       telemetry.log_message(edit recorder, train.time, fault_report)
     }
   }
+
+  recorder
 }
 
-fn print_log(recorder: Recorder) {
+fn print_log<Records: Iterator of Record>(take records: Records, counts: Counts) {
   var has_marked_trigger = false
-  for record in recorder.records() {
+  for record in take records {
     if record.is_after_trigger and not has_marked_trigger {
       Console.print("------------------- EMERGENCY STOP -------------------")
       has_marked_trigger = true
@@ -46,15 +50,48 @@ fn print_log(recorder: Recorder) {
     Console.print(telemetry.describe(record.bytes()))
   }
 
-  counts = recorder.counts()
   Console.print(
     "\n{counts.offered} records offered: {counts.held} held, {counts.overwritten} overwritten, "
       + "{counts.refused} refused"
   )
 }
 
-fn main() {
-  var recorder = Recorder.new(capacity, percent_after)
-  run_ride(edit recorder)
-  print_log(recorder)
+fn print_ride() {
+  recorder = run_ride()
+  print_log(recorder.records(), recorder.counts())
+}
+
+// A real control program would take one piece on each turn of its loop. The file is written in one
+// call, so that a failure can't leave a part of the log under its name.
+fn save_ride(file: Path) {
+  var recorder = run_ride()
+  if not recorder.begin_save() { panic("the ride ended before the ring froze") }
+
+  var buffer = [u8(0); 256], log = List<u8>()
+  while recorder.save_remaining() > 0 {
+    size = recorder.save_piece(edit buffer)
+    log.extend(buffer[..size])
+  }
+
+  io.save_new(file, log)
+}
+
+fn show(file: Path) {
+  log = SavedLog.open(io.read(file))
+  print_log(log.records(), log.counts())
+}
+
+fn main() -> u8 {
+  {
+    match Env.args() {
+      [] => print_ride()
+      ["save", file] => save_ride("{file}")
+      ["show", file] => show("{file}")
+      else => return io.report(2, "usage: demo [save FILE | show FILE]")
+    }
+  } catch reason {
+    return io.report(1, "demo: {reason}")
+  }
+
+  0
 }

@@ -1,19 +1,110 @@
-import system { FakeLog, FakeStdout }
+import server/scenarios {
+  CommandResult, check_all_or_nothing, check_concurrent, read_file_bytes, run_command, write_file,
+}
+import /tests/logs { save_whole, stop_log }
 
-test "the log shows the bearing fail, the fault report and the train come to rest" {
-  var stdout = FakeStdout.new()
-  code = with Console = edit stdout, Log = FakeLog.new() { main() }
-  expect code == 0
+fn with_demo(scene: fn()) { scenarios.run(main, autostart: false, scene) }
 
-  output = stdout.out.utf8_lossy()
-  lines = output.lines()
-  stop = try lines.find_where(line => line.contains("EMERGENCY STOP"))
-  expect lines[0] == "899.3 s  wheels   63.2   63.2   63.2   63.2 km/h"
-  expect lines[stop - 1] == "901.2 s  wheels  103.2  103.2   82.5  103.2 km/h"
-  expect lines[stop + 1] == "901.2 s  {fault_report}"
-  expect lines.last_items(3) == [
-    "902.8 s  wheels    0.0    0.0    0.0    0.0 km/h",
-    "",
-    "9099 records offered: 38 held, 9060 overwritten, 1 refused",
-  ]
+fn output_of(arguments: Str) -> Text {
+  result = run_command(arguments)
+  expect result.exit_code == 0 and result.stderr == ""
+  result.stdout
+}
+
+fn failure(reason: Str) -> CommandResult {
+  CommandResult { exit_code: 1, stderr: "demo: {reason}\n" }
+}
+
+test "the log shows the bearing fail, the fault report and the train come to rest" with scenarios {
+  with_demo(() => {
+    lines = output_of("").lines()
+    stop = lines.find_where(line => line.contains("EMERGENCY STOP")) else panic("there's no stop")
+    expect lines[0] == "899.3 s  wheels   63.2   63.2   63.2   63.2 km/h"
+    expect lines[stop - 1] == "901.2 s  wheels  103.2  103.2   82.5  103.2 km/h"
+    expect lines[stop + 1] == "901.2 s  {fault_report}"
+    expect lines.last_items(3) == [
+      "902.8 s  wheels    0.0    0.0    0.0    0.0 km/h",
+      "",
+      "9099 records offered: 38 held, 9060 overwritten, 1 refused",
+    ]
+  })
+}
+
+test "a saved log is shown as the ride's own is, and is never replaced" with scenarios {
+  with_demo(() => {
+    expect output_of("save stop.rcfr") == ""
+    expect output_of("show stop.rcfr") == output_of("")
+
+    saved = read_file_bytes("stop.rcfr") else panic("there's no file")
+    expect run_command("save stop.rcfr") == failure(`"stop.rcfr": it already exists`)
+    expect read_file_bytes("stop.rcfr") == saved
+
+    cut = copy saved[..saved.size - 1]
+    write_file("stop.rcfr", cut)
+    expect run_command("show stop.rcfr") == failure("the log is damaged")
+    expect run_command("save stop.rcfr").exit_code == 1 and read_file_bytes("stop.rcfr") == cut
+  })
+}
+
+test "whatever fails during a save, the file is whole or isn't there" with scenarios {
+  with_demo(() => check_all_or_nothing("save stop.rcfr"))
+}
+
+test "two saves at once act as if one came after the other" with scenarios {
+  with_demo(() => check_concurrent("save stop.rcfr", "save stop.rcfr"))
+}
+
+test "a log whose records aren't the ride's is shown" with scenarios {
+  with_demo(() => {
+    write_file("other.rcfr", stop_log())
+    expect output_of("show other.rcfr").lines() == [
+      `unknown record: "bbbb"`,
+      `unknown record: "cc"`,
+      "------------------- EMERGENCY STOP -------------------",
+      `unknown record: "STOP"`,
+      "",
+      "5 records offered: 3 held, 1 overwritten, 1 refused",
+    ]
+  })
+}
+
+test "a record that's nearly the ride's, or isn't printable, gets one line" with scenarios {
+  var recorder = Recorder.new(200, percent_after: 0)
+  for text in ["", "M", "Wheel", "Wheels are fine", "M0000a\nb"] { _ = recorder.append(text) }
+  _ = recorder.append([0x1b, 'c'])
+  _ = recorder.append([0xff])
+  recorder.freeze()
+  log = save_whole(edit recorder)
+
+  with_demo(() => {
+    write_file("odd.rcfr", log)
+    expect output_of("show odd.rcfr").lines() == [
+      `unknown record: ""`,
+      `unknown record: "M"`,
+      `unknown record: "Wheel"`,
+      `unknown record: "Wheels are fine"`,
+      "unknown record, in hex: 4d30303030610a62",
+      "unknown record, in hex: 1b63",
+      "unknown record, in hex: ff",
+      "",
+      "7 records offered: 7 held, 0 overwritten, 0 refused",
+    ]
+  })
+}
+
+test "each failure gives one line on standard error, and nothing else" with scenarios {
+  with_demo(() => {
+    for arguments in ["save", "show", "save a b", "show a b", "print a", "--help"] {
+      expect run_command(arguments)
+        == CommandResult { exit_code: 2, stderr: "usage: demo [save FILE | show FILE]\n" }
+    }
+
+    expect run_command("show none") == failure(`"none": no such file or folder`)
+    expect run_command("save none/stop") == failure(`"none/stop": no such file or folder`)
+
+    write_file("empty", "")
+    write_file("later", "RCFR2")
+    expect run_command("show empty") == failure("it isn't a flight recorder's log")
+    expect run_command("show later") == failure("the log is of an unknown version")
+  })
 }
