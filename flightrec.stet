@@ -55,6 +55,9 @@ pub type Recorder {
   // All that's stored after a trigger fits in the share.
   claim space_for(@run_on()) + @share_left == @share and @share <= @ring.capacity()
 
+  // A save reads straight from the ring, so that has to stay as it was.
+  claim if @save is some(save) { @phase is :frozen and save.is_of(@ring) }
+
   // The rest bind only methods, so any new call that edits a recorder has to be one.
   claim every pub method {
     @ring.capacity() == (old @ring).capacity() and @share == old @share
@@ -94,6 +97,9 @@ pub type Recorder {
       and @stored_after_trigger == old @stored_after_trigger
   }
 
+  // No other call disturbs a save.
+  claim every pub method except [begin_save, save_piece] { identical(@save, old @save) }
+
 // How a claim describes a record: by its `bytes` and `is_after_trigger`.
 pub type Entry = history.Entry
 
@@ -108,6 +114,28 @@ pub spec fn Recorder.run_on(self) -> [[u8]] { @ring.history.last_items(@stored_a
 // All that was ever stored, less only as many of the oldest as have to go for the rest to fit.
 pub spec fn Recorder.held(self) -> [Entry] {
   entries(@lead_up(), @run_on())[lost_count(@lead_up() + @run_on(), @ring.capacity())..]
+}
+
+// How a claim describes a log.
+pub type Contents = log_format.Contents
+
+// What a log of this recorder should say.
+pub spec fn Recorder.contents(self) -> Contents {
+  overwritten = lost_count(@ring.history, @ring.capacity())
+  Contents {
+    was_triggered: @was_triggered,
+    capacity: @ring.capacity(),
+    share: @share,
+    records: @ring.history[overwritten..],
+    after_trigger: @run_on().size,
+    overwritten,
+    refused: @refused,
+  }
+}
+
+// The bytes that `save_piece` has yet to give.
+pub spec fn Recorder.unsaved(self) -> [u8] {
+  if @save is some(save) { save.untaken() } else { [] }
 }
 
 // What became of a record that was offered.
@@ -324,6 +352,19 @@ pub fn Recorder.records(self) -> Records {
 // Begins a save of the log as it is now, in place of any earlier save. Returns false, and changes
 // nothing, unless the recorder is frozen. Like `counts`, it walks at most 32 KiB of the ring.
 pub fn Recorder.begin_save(edit self) -> Bool {
+  claim never allocates
+  claim never panics
+  claim terminates
+  claim before ring.link_at(_, at) { (at - old @ring.head).abs() < longest_walk }
+  claim ring.link_at.calls.size <= longest_walk / 4
+
+  claim result == (old @phase is :frozen) and @phase == old @phase
+  claim if result {
+    @unsaved() == (old self).contents().encoding()
+  } else {
+    identical(self, old self)
+  }
+
   if @phase is not :frozen { return false }
 
   reader = @ring.reader(@stored())
@@ -337,13 +378,24 @@ pub fn Recorder.begin_save(edit self) -> Bool {
     refused: @refused,
   }
 
-  @save = Save.new(header, @ring, reader.bookmark())
+  @save = Save.new(header, @ring, reader.bookmark(), proof_only(@contents()))
   true
 }
 
 // Puts the save's next bytes at the start of `buffer`, and returns how many. They fill it unless
 // fewer remain.
 pub fn Recorder.save_piece(edit self, edit buffer: [u8]) -> Size {
+  claim never allocates
+  claim never panics
+  claim terminates
+  claim never uses Ring.reader  // It keeps its place, and never searches for it.
+  claim ring.Reader.next.calls.size <= buffer.size / 4 + 2
+
+  spec unsaved = (old self).unsaved()
+  claim result == min(buffer.size, unsaved.size) and @phase == old @phase
+  claim buffer[..result] == unsaved[..result] and buffer[result..] == (old buffer)[result..]
+  claim @unsaved() == unsaved[result..]
+
   edit save = @save else return 0
   size = min(buffer.size, save.remaining())
   save.fill(@ring, edit buffer[..size])
@@ -352,6 +404,11 @@ pub fn Recorder.save_piece(edit self, edit buffer: [u8]) -> Size {
 
 // How many bytes `save_piece` has yet to give, which is 0 with no save under way.
 pub fn Recorder.save_remaining(self) -> Size {
+  claim never allocates
+  claim never panics
+  claim terminates
+  claim result == @unsaved().size
+
   if @save is some(save) { save.remaining() } else { 0 }
 }
 

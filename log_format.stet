@@ -1,6 +1,9 @@
 // The bytes of a saved log, as README.md gives them: a header, the records and a checksum.
 
+part proofs/encoding
+
 import crc
+import ./history { space_for }
 
 pub const magic = "RCFR"
 pub const version: u8 = 1
@@ -22,7 +25,65 @@ pub data Header {
   refused: Count,
 }
 
+// All that a log says.
+pub spec data Contents {
+  was_triggered: Bool,
+  capacity: Int,
+  share: Int,
+  records: List<List<u8>>,
+  after_trigger: Int,
+  overwritten: Int,
+  refused: Int,
+}
+
+// The format, for the claims on saving and opening.
+pub spec fn Contents.encoding(self) -> [u8] {
+  opaque
+
+  claim result.size == header_size + space_for(@records) + checksum_size
+
+  checked = header_for(self) + body_for(@records)
+  checked + crc.crc32_of(0, checked).le_bytes()
+}
+
+pub spec fn header_for(contents: Contents) -> [u8] {
+  opaque
+
+  claim result.size == header_size
+
+  ['R', 'C', 'F', 'R', 1, u8(contents.was_triggered)]
+    + u64.wrap(contents.capacity).le_bytes()
+    + u64.wrap(contents.share).le_bytes()
+    + u64.wrap(contents.records.size).le_bytes()
+    + u64.wrap(contents.after_trigger).le_bytes()
+    + u64.wrap(contents.overwritten).le_bytes()
+    + u64.wrap(contents.refused).le_bytes()
+}
+
+pub spec fn body_for(records: [[u8]]) -> [u8] {
+  opaque
+
+  claim result.size == space_for(records)
+
+  first = records.first() else return []
+  u32.wrap(first.size).le_bytes() + first + body_for(records[1..])
+}
+
+pub spec fn Header.describes(self, contents: Contents) -> Bool {
+  @was_triggered == contents.was_triggered
+    and @capacity == contents.capacity
+    and @share == contents.share
+    and @held == contents.records.size
+    and @after_trigger == contents.after_trigger
+    and @overwritten == contents.overwritten
+    and @refused == contents.refused
+}
+
 pub fn Header.encode(self) -> [u8; header_size] {
+  claim every contents: Contents {
+    if @describes(contents) { result == header_for(contents) }
+  }
+
   var bytes = [u8(0); header_size]
   bytes[..4].copy_from(magic)
   bytes[4] = version

@@ -3,7 +3,7 @@
 import ./flightrec { Capacity, Percent, Recorder }
 import ./history { lost_count, run_on_costs_only_its_share, space_for }
 
-pub type Call = append(List<u8>) | trigger | freeze
+pub type Call = append(List<u8>) | trigger | freeze | begin_save | save_piece(List<u8>)
 
 pub data Line { bytes: List<u8>, is_after_trigger: Bool }
 
@@ -12,7 +12,15 @@ fn make(edit recorder: Recorder, call: Call) {
     :append(record) => _ = recorder.append(record)
     :trigger => _ = recorder.trigger()
     :freeze => recorder.freeze()
+    :begin_save => _ = recorder.begin_save()
+    :save_piece(buffer) => _ = next_piece(edit recorder, buffer)
   }
+}
+
+fn next_piece(edit recorder: Recorder, take buffer: List<u8>) -> List<u8> {
+  size = recorder.save_piece(edit buffer)
+  buffer.truncate(size)
+  buffer
 }
 
 pub fn read_log(recorder: Recorder) -> List<Line> {
@@ -153,4 +161,27 @@ pub fn long_ride(edit recorder: Recorder, record: [u8]) {
   claim never panics
 
   _ = recorder.append(record)
+}
+
+// A save gives just the log from when it began, whatever the pieces' sizes and whatever calls come
+// between them. Beginning again starts over, so that call is left out.
+pub fn whole_save(recorder: Recorder, between: [Call]) -> List<u8> {
+  require recorder.phase is :frozen
+
+  spec log = recorder.contents().encoding()
+  claim result == log
+
+  var saving = copy recorder, saved = List<u8>()
+  _ = saving.begin_save()
+  for call in between {
+    invariant saved + saving.unsaved() == log
+
+    match call {
+      :begin_save => {}
+      :save_piece(buffer) => saved += next_piece(edit saving, buffer)
+      else => make(edit saving, call)
+    }
+  }
+
+  saved + next_piece(edit saving, List.filled(saving.save_remaining(), u8(0)))
 }

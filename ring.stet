@@ -195,6 +195,7 @@ pub fn Ring.reader(self, pushed: Int) -> Reader {
   require pushed >= 0
   proved require pushed == @history.size
   claim result.unread() == @history[lost_count(@history, @capacity())..]
+  claim @has_place(result.bookmark())
   claim before link_at(_, at) { (at - @head).abs() < sector_size }
   claim link_at.calls.size * link_size < sector_size + link_size
 
@@ -260,7 +261,14 @@ pub Reader is Iterator {
 }
 
 // A reader's place. It doesn't borrow the ring, but it's only good until the next push.
-pub type Bookmark { at: Size, previous_size: u32, remaining: Int } where remaining >= 0
+pub type Bookmark { at: Size, previous_size: u32, pub readonly remaining: Int } where remaining >= 0
+
+// The bookmark is at the start of the newest `remaining` records, and they're all still whole.
+pub spec fn Ring.has_place(self, bookmark: Bookmark) -> Bool {
+  number = @history.size - bookmark.remaining
+  is_start_of(bookmark.at, number, @history, @head, @bytes.size)
+    and bookmark.previous_size == size_before(@history, number)
+}
 
 pub fn Reader.bookmark(self) -> Bookmark {
   Bookmark { at: @at, previous_size: @previous_size, remaining: @remaining }
@@ -268,6 +276,8 @@ pub fn Reader.bookmark(self) -> Bookmark {
 
 // Carries on from a bookmark, with no walk.
 pub fn Ring.reader_at(self, bookmark: Bookmark) -> Reader {
+  proved require @has_place(bookmark)
+
   Reader {
     bytes: @bytes,
     at: bookmark.at,
@@ -280,6 +290,9 @@ pub fn Ring.reader_at(self, bookmark: Bookmark) -> Reader {
 
 // How much of the ring the records from a bookmark on take up. This needs no walk either.
 pub fn Ring.space_from(self, bookmark: Bookmark) -> Size {
+  proved require @has_place(bookmark)
+  claim result == space_for(@history.last_items(bookmark.remaining)) and result <= @capacity()
+
   if bookmark.remaining == 0 { return 0 }
 
   if bookmark.at < @head { @head - bookmark.at } else { @head - bookmark.at + @bytes.size }
