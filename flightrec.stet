@@ -8,7 +8,7 @@ must only panic explicitly
 part opening
 
 import ./history { entries, lost_count, space_for }
-import ./log_format { Header, skip_records }
+import ./log_format { Header, contents_of, is_log, records_in, skip_records }
 import ./ring { Ring }
 import ./saving { Save }
 
@@ -121,6 +121,10 @@ pub type Contents = log_format.Contents
 
 // What a log of this recorder should say.
 pub spec fn Recorder.contents(self) -> Contents {
+  claim result.is_possible() and result.held() == @held() and result.run_on() == @run_on()
+
+  prove @lead_up() + @run_on() == @ring.history
+
   overwritten = lost_count(@ring.history, @ring.capacity())
   Contents {
     was_triggered: @was_triggered,

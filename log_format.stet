@@ -1,9 +1,9 @@
 // The bytes of a saved log, as README.md gives them: a header, the records and a checksum.
 
-part proofs/encoding
+part proofs/encoding, proofs/decoding
 
 import crc
-import ./history { space_for }
+import ./history { Entry, entries, space_for }
 
 pub const magic = "RCFR"
 pub const version: u8 = 1
@@ -34,6 +34,25 @@ pub spec data Contents {
   after_trigger: Int,
   overwritten: Int,
   refused: Int,
+}
+
+pub spec fn Contents.run_on(self) -> [[u8]] { @records.last_items(max(@after_trigger, 0)) }
+
+// The records with their marks.
+pub spec fn Contents.held(self) -> [Entry] {
+  entries(@records[..@records.size - @run_on().size], @run_on())
+}
+
+pub spec fn Contents.is_possible(self) -> Bool {
+  (@was_triggered or @after_trigger == 0)
+    and 4 <= @capacity <= 1 << 32
+    and @share <= @capacity
+    and 0 <= @after_trigger <= @records.size
+    and space_for(@records) <= @capacity
+    and space_for(@run_on()) <= @share
+    and @overwritten >= 0
+    and @refused >= 0
+    and @records.size + @overwritten + @refused <= Int.max_value()
 }
 
 // The format, for the claims on saving and opening.
@@ -67,6 +86,39 @@ pub spec fn body_for(records: [[u8]]) -> [u8] {
 
   first = records.first() else return []
   u32.wrap(first.size).le_bytes() + first + body_for(records[1..])
+}
+
+// The bytes are the encoding of a possible log. `reads_back` shows that this misses none.
+pub spec fn is_log(bytes: [u8]) -> Bool {
+  bytes.size >= header_size + checksum_size
+    and contents_of(bytes).is_possible()
+    and contents_of(bytes).encoding() == bytes
+}
+
+// What some bytes say, if they're a log.
+pub spec fn contents_of(log: [u8]) -> Contents {
+  require log.size >= header_size + checksum_size
+
+  Contents {
+    was_triggered: log[5] == 1,
+    capacity: Int(log.load_le64(6)),
+    share: Int(log.load_le64(14)),
+    records: records_in(log[header_size..log.size - checksum_size]),
+    after_trigger: Int(log.load_le64(30)),
+    overwritten: Int(log.load_le64(38)),
+    refused: Int(log.load_le64(46)),
+  }
+}
+
+// As many whole records as there are at the start of `body`.
+pub spec fn records_in(body: [u8]) -> [[u8]] {
+  opaque
+
+  claim result.size * prefix_size <= body.size
+
+  if body.size < prefix_size { return [] }
+  end = prefix_size + Int(body.load_le32(0))
+  if end > body.size { [] } else { [body[prefix_size..end]] + records_in(body[end..]) }
 }
 
 pub spec fn Header.describes(self, contents: Contents) -> Bool {
@@ -129,6 +181,11 @@ pub fn body_of(log: [u8]) -> [u8] {
 
 // Returns the first record and all that follows it, or none if there isn't a whole one.
 pub fn cut_record(body: [u8]) -> ([u8], [u8])? {
+  claim records_in(body) == match result {
+    some((record, rest)) => [record] + records_in(rest)
+    none => []
+  }
+
   end = prefix_size + Int(try body.le32(0))
   if end > body.size { return none }
 
@@ -137,7 +194,22 @@ pub fn cut_record(body: [u8]) -> ([u8], [u8])? {
 
 // Returns what follows the first `count` records, or none as soon as the bytes run out.
 pub fn skip_records(body: [u8], count: Count) -> [u8]? {
+  spec records = records_in(body)
+  claim (result is none) == (count > records.size)
+  claim if result is some(rest) {
+    records_in(rest) == records[count..] and rest.size == body.size - space_for(records[..count])
+  }
+
+  claim cut_record.calls.size <= body.size / prefix_size + 1
+
   var rest = body
-  for _ in 0..count { rest = (try cut_record(rest)).1 }
+  for skipped in 0..count {
+    invariant skipped <= records.size and records_in(rest) == records[skipped..]
+    invariant rest.size == body.size - space_for(records[..skipped])
+    invariant cut_record.calls.size == skipped
+
+    rest = (try cut_record(rest)).1
+  }
+
   rest
 }

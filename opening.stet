@@ -25,10 +25,34 @@ pub type SavedLog {
   pub readonly share: Size,
   pub readonly share_left: Size,
   pub readonly was_triggered: Bool,
-}
+} where bytes.size >= log_format.header_size + log_format.checksum_size
+  claim @contents().is_possible() and @header.describes(@contents())
+  claim @capacity == @contents().capacity and @was_triggered == @contents().was_triggered
+  claim @share == @contents().share and @share_left == @share - space_for(@contents().run_on())
+
+pub spec fn SavedLog.contents(self) -> Contents { contents_of(@bytes) }
 
 // Checks all of a log, and keeps its bytes to read the records from.
 pub fn SavedLog.open(take bytes: List<u8>) -> SavedLog fails BadLog {
+  claim never allocates
+  claim never panics
+  claim terminates
+  claim log_format.cut_record.calls.size <= bytes.size / 2
+
+  claim succeeds == is_log(bytes)
+  claim if succeeds { result.contents() == contents_of(bytes) }
+  claim if not bytes.starts_with("RCFR") {
+    fails :not_a_log
+  } else if bytes.size > 4 and bytes[4] != 1 {
+    fails :unknown_version
+  } else {
+    succeeds or fails :damaged
+  }
+
+  proof if bytes.size >= log_format.header_size + log_format.checksum_size {
+    log_format.writes_back(bytes)
+  }
+
   if not bytes.starts_with(log_format.magic) { fail :not_a_log }
   if bytes.get(4) is some(version) and version != log_format.version { fail :unknown_version }
   if not log_format.has_right_checksum(bytes) { fail :damaged }
@@ -52,12 +76,24 @@ pub fn SavedLog.open(take bytes: List<u8>) -> SavedLog fails BadLog {
 
 // The recorder's counts when the save began.
 pub fn SavedLog.counts(self) -> Counts {
+  claim never allocates
+  claim never panics
+  claim terminates
+  claim result.offered == result.held + result.overwritten + result.refused
+  claim result.held == @contents().records.size
+  claim result.overwritten == @contents().overwritten and result.refused == @contents().refused
+
   Header { held, overwritten, refused, .. } = @header
   Counts { offered: held + overwritten + refused, held, overwritten, refused }
 }
 
 // Returns the records, oldest first, without copying them.
 pub fn SavedLog.records(self) -> SavedRecords {
+  claim never allocates
+  claim never panics
+  claim terminates
+  claim result.remaining() == @contents().held()
+
   SavedRecords {
     body: log_format.body_of(@bytes),
     before_trigger: @header.held - @header.after_trigger,
@@ -65,10 +101,26 @@ pub fn SavedLog.records(self) -> SavedRecords {
 }
 
 // The first `before_trigger` of the records that are left in `body` came before the trigger.
-pub type SavedRecords { body: [u8], before_trigger: Int }
+pub type SavedRecords { body: [u8], before_trigger: Int } where before_trigger >= 0
+
+// What `next` has yet to return.
+pub spec fn SavedRecords.remaining(self) -> [Entry] {
+  unread = records_in(@body)
+  trigger_at = min(@before_trigger, unread.size)
+  entries(unread[..trigger_at], unread[trigger_at..])
+}
 
 pub SavedRecords is Iterator {
   fn next(edit self) -> Record? {
+    claim never allocates
+    claim never panics
+    claim terminates
+    claim if result is some(record) {
+      (old self).remaining() == [record.entry()] + @remaining()
+    } else {
+      (old self).remaining() == [] and @remaining() == []
+    }
+
     (record, rest) = try log_format.cut_record(@body)
     @body = rest
     is_after_trigger = @before_trigger == 0

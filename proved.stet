@@ -1,7 +1,8 @@
 // What must never happen to an engineer's log, over many calls. These functions make the calls as a
 // control program would, and are here only to be proved.
-import ./flightrec { Capacity, Percent, Recorder }
+import ./flightrec { Capacity, Percent, Recorder, SavedLog }
 import ./history { lost_count, run_on_costs_only_its_share, space_for }
+import ./log_format { change_is_no_log, cut_is_no_log, is_log, reads_back }
 
 pub type Call = append(List<u8>) | trigger | freeze | begin_save | save_piece(List<u8>)
 
@@ -184,4 +185,52 @@ pub fn whole_save(recorder: Recorder, between: [Call]) -> List<u8> {
   }
 
   saved + next_piece(edit saving, List.filled(saving.save_remaining(), u8(0)))
+}
+
+pub fn read_saved_log(log: SavedLog) -> List<Line> {
+  spec held = log.contents().held()
+  claim result.size == log.counts().held and result.size == held.size
+  claim every i, line in result {
+    line.bytes == held[i].bytes and line.is_after_trigger == held[i].is_after_trigger
+  }
+
+  log.records().map(record => {
+    Line { bytes: record.bytes(), is_after_trigger: record.is_after_trigger }
+  })
+}
+
+// The engineers see in a saved log just what they'd have seen in the recorder when the save began.
+pub fn opens_as_it_was(recorder: Recorder, between: [Call]) -> Bool {
+  require recorder.phase is :frozen
+  claim succeeds and result
+
+  proof reads_back(recorder.contents())
+  log = SavedLog.open(whole_save(recorder, between))
+  read_saved_log(log) == read_log(recorder)
+    and log.counts() == recorder.counts()
+    and log.capacity == recorder.max_record_size() + 4
+    and log.share == recorder.share
+    and log.share_left == recorder.share_left
+    and log.was_triggered == recorder.was_triggered
+}
+
+// If some bytes open, they don't once they've been cut short.
+pub fn open_cut_short(log: [u8], size: Size) -> SavedLog {
+  require size < log.size
+  claim if is_log(log) { fails }
+
+  proof if is_log(log) { cut_is_no_log(log, size) }
+  SavedLog.open(log[..size])
+}
+
+// Nor do they with any one byte changed.
+pub fn open_changed(log: [u8], at: Size, byte: u8) -> SavedLog {
+  require at < log.size, byte != log[at]
+  claim if is_log(log) { fails }
+
+  var changed = copy log
+  changed[at] = byte
+  proof if is_log(log) { change_is_no_log(log, at, byte) }
+  prove changed == log.with_item_at(at, byte)
+  SavedLog.open(changed)
 }
