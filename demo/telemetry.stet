@@ -54,10 +54,12 @@ fn describe_message(record: [u8]) -> Text? {
 }
 
 fn describe_unknown(record: [u8]) -> Text {
-  match printable(record) {
-    some(text) => "unknown record: \"{text}\""
-    none => "unknown record, in hex: {codec.hex(record)}"
-  }
+  if printable(record) is some(text) { return "unknown record: \"{text}\"" }
+
+  // A record may have gigabytes, so don't hold two copies of its hex.
+  var line = "unknown record, in hex: "
+  for chunk in record.chunks(4096) { line.add(codec.hex(chunk)) }
+  line
 }
 
 // It's none if the bytes aren't text, or could break the line or control the terminal.
