@@ -1,6 +1,6 @@
-// Fills the largest ring with the largest record, across the ring's end. It needs 8 GiB of memory,
-// so it's kept out of test/.
-import flightrec { Counts, Recorder }
+// Fills the largest ring with the largest record, across the ring's end, and saves and opens its
+// log. It needs 12 GiB of memory, so it's kept out of test/.
+import flightrec { Counts, Recorder, SavedLog }
 
 // The largest record is skipped while over half of the share is unused, and too late at just half.
 fn check_overrun(largest: [u8]) {
@@ -12,7 +12,31 @@ fn check_overrun(largest: [u8]) {
   if recorder.append(largest) != :too_late { panic("the overrun didn't freeze the ring") }
 }
 
+fn save_and_open(edit recorder: Recorder) -> SavedLog {
+  if not recorder.begin_save() { panic("the save didn't begin") }
+  if recorder.save_remaining() != (1 << 32) + 58 { panic("the largest log has another size") }
+
+  var bytes = List.filled(recorder.save_remaining(), u8(0))
+  for at in 0..bytes.size by 4096 {
+    _ = recorder.save_piece(edit bytes[at..min(at + 4096, bytes.size)])
+  }
+
+  SavedLog.open(bytes)
+}
+
+fn check_most_records() {
+  var recorder = Recorder.new(1 << 32, percent_after: 0)
+  for _ in 0..=1 << 30 { _ = recorder.append("") }
+  recorder.freeze()
+
+  log = save_and_open(edit recorder)
+  if log.counts() != recorder.counts() { panic("{log.counts()} should be {recorder.counts()}") }
+  if log.records().count() != 1 << 30 { panic("the log has lost a record") }
+}
+
 fn main() {
+  check_most_records()
+
   noise = List.filled_by((1 << 32) - 3, i => u8(i % 251))
   largest = noise[1..]
   check_overrun(largest)
@@ -33,4 +57,10 @@ fn main() {
   expected = Counts { offered: 3, held: 1, overwritten: 1, refused: 1 }
   if recorder.counts() != expected { panic("{recorder.counts()} should be {expected}") }
   Console.print("Read back {front.size.with_commas()} + {back.size} bytes.")
+
+  log = save_and_open(edit recorder)
+  saved = log.records().first() else panic("the log has no record")
+  if saved.parts().0 != largest or not saved.is_after_trigger { panic("the saved record changed") }
+  if log.counts() != expected or log.share_left != 0 { panic("the log's numbers are wrong") }
+  Console.print("Saved and opened them.")
 }
