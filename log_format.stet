@@ -205,8 +205,6 @@ pub fn skip_records(body: [u8], count: Count) -> [u8]? {
   var rest = body
   for skipped in 0..count {
     invariant skipped <= records.size and records_in(rest) == records[skipped..]
-    invariant rest.size == body.size - space_for(records[..skipped])
-    invariant cut_record.calls.size == skipped
 
     rest = (try cut_record(rest)).1
   }

@@ -80,6 +80,7 @@ pub fn emergency_stop(
   _ = running.append(report)
   spec stopped = running
   for call in later {
+    // Later calls leave the lead-up alone, and can only add to the run-on.
     invariant running.phase is not :armed and running.lead_up() == stopped.lead_up()
     invariant stopped.run_on().is_prefix_of(running.run_on())
     invariant running.share == stopped.share
@@ -231,6 +232,5 @@ pub fn open_changed(log: [u8], at: Size, byte: u8) -> SavedLog {
   var changed = copy log
   changed[at] = byte
   proof if is_log(log) { change_is_no_log(log, at, byte) }
-  prove changed == log.with_item_at(at, byte)
   SavedLog.open(changed)
 }

@@ -48,7 +48,6 @@ pub fn Save.new<sector_size>(
   claim result.is_of(ring) and result.untaken() == contents.encoding()
 
   size = header_size + ring.space_from(oldest) + checksum_size
-  proof crc.crc32_of_concatenation(0, [], [])
   Save { header, size, bookmark: oldest, contents }
 }
 
@@ -72,12 +71,11 @@ pub fn Save.fill<sector_size>(edit self, ring: Ring<sector_size>, edit piece: [u
   var reader = ring.reader_at(@bookmark)
   while reader.next() is some((front, back)) {
     invariant ring.has_place(@bookmark) and identical(reader, ring.reader_at(@bookmark))
-    invariant @bookmark.remaining <= records.size
-    invariant @record_at == header_size + space_for(records[..records.size - @bookmark.remaining])
-    invariant @record_at <= max(end, header_size)
-    invariant Reader.next.calls.size == old @bookmark.remaining - @bookmark.remaining
     invariant Reader.next.calls.size == 0
       or @taken + (Reader.next.calls.size - 1) * prefix_size < @record_at <= end
+
+    // The piece is right as far as the bookmark's record.
+    invariant @record_at == header_size + space_for(records[..records.size - @bookmark.remaining])
     invariant every i in 0..min(piece.size, @record_at - @taken) { piece[i] == log[@taken + i] }
 
     spec number = records.size - @bookmark.remaining
@@ -86,9 +84,7 @@ pub fn Save.fill<sector_size>(edit self, ring: Ring<sector_size>, edit piece: [u
     front_at = @record_at + prefix_size
     back_at = front_at + front.size
     copy_overlap(edit piece, @taken, u32(front.size + back.size).le_bytes(), @record_at)
-    prove every i in 0..min(piece.size, front_at - @taken) { piece[i] == log[@taken + i] }
     copy_overlap(edit piece, @taken, front, front_at)
-    prove every i in 0..min(piece.size, back_at - @taken) { piece[i] == log[@taken + i] }
     copy_overlap(edit piece, @taken, back, back_at)
     prove every i in 0..min(piece.size, back_at + back.size - @taken) {
       piece[i] == log[@taken + i]
@@ -101,14 +97,12 @@ pub fn Save.fill<sector_size>(edit self, ring: Ring<sector_size>, edit piece: [u
   }
 
   checksum_at = @size - checksum_size
-  prove every i in 0..min(piece.size, checksum_at - @taken) { piece[i] == log[@taken + i] }
   if @taken < checksum_at {
-    prove log[..@taken] + piece.first_items(checksum_at - @taken) == log[..min(end, checksum_at)]
+    // Carrying a checksum on gives that of all the bytes so far.
     proof crc.crc32_of_concatenation(0, log[..@taken], piece.first_items(checksum_at - @taken))
     @checksum = crc.crc32(@checksum, piece.first_items(checksum_at - @taken))
   }
 
-  prove @checksum == crc.crc32_of(0, log[..min(end, checksum_at)])
   copy_overlap(edit piece, @taken, @checksum.le_bytes(), checksum_at)
   @taken = end
 }

@@ -29,12 +29,7 @@ proof fn body_reads_back(records: [[u8]]) {
   require space_for(records) <= 1 << 32
   claim records_in(body_for(records)) == records
 
-  if records.first() is some(first) {
-    body_reads_back(records[1..])
-    prove body_for(records) == u32.wrap(first.size).le_bytes() + first + body_for(records[1..])
-    prove body_for(records).load_le32(0) == first.size
-    prove body_for(records)[prefix_size + first.size..] == body_for(records[1..])
-  }
+  if records.first() is some(first) { body_reads_back(records[1..]) }
 }
 
 proof fn body_writes_back(body: [u8]) {
@@ -44,8 +39,6 @@ proof fn body_writes_back(body: [u8]) {
   if records_in(body).first() is some(first) {
     spec rest = body[prefix_size + first.size..]
     body_writes_back(rest)
-    prove records_in(body)[1..] == records_in(rest)
-    prove body[..prefix_size] == u32.wrap(first.size).le_bytes()
   }
 }
 
@@ -54,7 +47,6 @@ pub proof fn reads_back(contents: Contents) {
   require contents.is_possible()
   claim is_log(contents.encoding()) and contents_of(contents.encoding()) == contents
 
-  parts_of_encoding(contents)
   header_reads_back(contents.encoding(), contents)
   body_reads_back(contents.records)
 }
@@ -91,8 +83,6 @@ pub proof fn cut_is_no_log(log: [u8], size: Int) {
     writes_back(log)
     writes_back(log[..size])
     cut_loses_a_record(body, size - checksum_size - header_size)
-    prove log[..size][header_size..size - checksum_size]
-      == body[..size - checksum_size - header_size]
   }
 }
 
@@ -102,9 +92,7 @@ proof fn cut_loses_a_record(body: [u8], size: Int) {
 
   if records_in(body[..size]).first() is some(first) {
     spec end = prefix_size + first.size
-    prove records_in(body) == [first] + records_in(body[end..])
     cut_loses_a_record(body[end..], size - end)
-    prove body[..size][end..] == body[end..][..size - end]
   }
 }
 
@@ -119,9 +107,6 @@ pub proof fn change_is_no_log(log: [u8], at: Int, byte: u8) {
   parts_of_encoding(contents_of(changed))
   if at < checksum_at {
     crc.crc32_shows_change(0, log[..checksum_at], at, byte)
-    prove changed[..checksum_at] == log[..checksum_at].with_item_at(at, byte)
     prove changed[checksum_at..] == log[checksum_at..]
-  } else {
-    prove changed[..checksum_at] == log[..checksum_at]
   }
 }

@@ -25,8 +25,5 @@ pub proof fn record_in_encoding(contents: Contents, number: Int) {
   claim appears_at(contents.encoding(), record, at + prefix_size)
   claim at + prefix_size + record.size == header_size + space_for(contents.records[..number + 1])
 
-  parts_of_encoding(contents)
   body_splits(contents.records, number)
-  prove body_for(contents.records[number..])
-    == u32.wrap(record.size).le_bytes() + record + body_for(contents.records[number + 1..])
 }
