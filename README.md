@@ -79,7 +79,8 @@ if recorder.begin_save() {
 
 `SavedLog.open(bytes)` reads it back, in any program. Its records and counts are a `Record` and a
 `Counts`, like a recorder's, so the same code prints both. To take either's `records()`, ask for an
-`Iterator of Record`.
+`Iterator of Record`. The log keeps the list of bytes that it's given, or a copy if you still use
+them, and needs no other memory.
 
 ## The format of a log
 
@@ -137,11 +138,14 @@ with the counts read after every 100,000. It takes about 0.25 s, or 5 ns a recor
 - `counts()` and `records()` find the oldest record by walking at most 32 KiB of the ring, which
   takes about 2 µs on that day. They work in any phase, so a status display can call them.
 - Besides the ring, a recorder keeps 16 bytes for each 32 KiB of it.
+- `begin_save()` makes the same walk as `counts()`. A piece of 4,096 bytes then takes 1 to 10 µs,
+  however large the ring or the record. Opening a log of 4 MiB takes up to 4 ms.
 
-To time your own machine on ten such days, and on some very different loads:
+To time your own machine on ten such days, on some very different loads, and on saving:
 
     stet build bench/day.stet -o tmp/day && time tmp/day
     stet build bench/odd.stet -o tmp/odd && tmp/odd
+    stet build bench/save.stet -o tmp/save && tmp/save
 
 ## What's proved
 
@@ -168,29 +172,41 @@ These hold for every size of ring and record, and any order of calls.
 - After a trigger, records that each take up at most half of the share always freeze the ring, by
   the time that they add up to more than the share.
 - Once the ring is frozen, no call changes a byte of it, moves the trigger's mark or thaws it.
-- To find the oldest record, `counts()` and `records()` read at most 8,192 records' sizes, each
-  within 32 KiB of where the next record will go. That bounds the walk, and isn't a limit on time.
-- Of the calls above, only `new` and `bytes()` allocate.
+- A save begins exactly when the ring is frozen, and saving never changes the records, counts or
+  phase. Each piece fills the buffer unless fewer bytes remain, and leaves the rest of it alone.
+- A save that's taken to its end is in the format above, and opens as exactly the log that the
+  recorder held when it began, whatever the pieces' sizes and whatever other calls came between
+  them. That covers the records, their marks, the counts and the log's four fields.
+- Bytes open exactly when they're a possible log in that format, and any others are refused for the
+  reason given above. A log that's been cut short or has one byte changed never opens.
+- To find the oldest record, `counts()`, `records()` and `begin_save()` read at most 8,192 records'
+  sizes, each within 32 KiB of where the next record will go. A piece never makes that walk, and
+  visits at most one record for every 4 bytes of its buffer, and two more. Opening visits at most
+  one for every 2 bytes given. Those bound the walks, and aren't limits on time.
+- Of the calls above, only `new` and `bytes()` allocate, apart from any copy that's made to pass
+  `open` its bytes.
 - Every call ends, and so does each step through the records. None panics, unless memory runs out or
   `append` is offered its 2^63rd record.
 
-The claims are in flightrec.stet, and history.stet defines the words that they use, so read both.
-proved.stet follows whole rides through the public calls. The proofs are for the recorder's own
-sectors of 32 KiB, and take it that nothing outside Stet changes its memory.
+The claims are in flightrec.stet and opening.stet. history.stet and log_format.stet define the words
+that they use, so read those too. proved.stet follows whole rides and saves through the public
+calls. The proofs are for the recorder's own sectors of 32 KiB. They take it that nothing outside
+Stet changes its memory, and that Stet's own CRC-32 keeps its claims.
 
 ## What's only tested
 
 - Where `parts()` divides a record, and that the second part is empty unless the end of the ring
   cuts it.
-- The demo's ride, its record format and its printed log.
+- The demo's ride, its record format, its printed log and its `save` and `show`.
 
 The tests also try the proved rules on running code. They compare the recorder with a plain list,
 try every position of the wrap in small rings, and read back every size up to 100,000 bytes and some
 of 16 MiB or more. They check the counts throughout a run of 50 million records, and every byte that
-survives it. slow/largest.stet, which the gate doesn't run, tries the largest ring and record.
+survives it. They compare saved logs with known bytes, and open damaged and forged ones.
+slow/largest.stet, which the gate doesn't run, tries the largest ring, record and log.
 
-The times and the memory under Speed are only measured by hand, so nothing fails if `append` gets
-slower.
+The times and the memory under Speed are only measured by hand, so nothing fails if appending, saving
+or opening gets a few times slower.
 
 `new` checks at run time that its arguments are in range, and panics if they aren't. For numbers
 from outside, `Capacity.of(n)` and `Percent.of(n)` return none instead.
