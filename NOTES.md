@@ -2,9 +2,16 @@
 
 ## Open questions
 
-None.
+- **Should a program be able to give up a save, and rearm?** The ticket on rearming says that it
+  returns true for a frozen recorder, and doesn't mention a save that's under way. Rearming then
+  would break rule 13: the save would seem to reach its end, with a log that's cut short and a stop
+  that's gone. So rule 13 wins, and `rearm` returns false until the last byte has been taken. A
+  program that no longer wants its save, as when its disk is full, has to take the rest and drop it.
 
 ## Rules that must always hold
+
+A recording begins with `new`, or with a `rearm` that returns true. The rules on records, counts, the
+trigger and the share apply to each recording by itself, from its start.
 
 1. Whatever survives reads back whole, in order and exactly as written, even where it meets the end
    of the ring.
@@ -12,13 +19,14 @@ None.
 3. Every record offered is either still held, or counted as overwritten or refused.
 4. After a trigger, recording uses no more than its share of the ring, however many more triggers
    come, so the rest is left for what led up to the stop.
-5. Once the ring is frozen, later writes and triggers can't disturb its contents.
+5. Once the ring is frozen, later writes and triggers can't disturb its contents. Only `rearm` thaws
+   it.
 6. Appending allocates nothing, and stays quick over tens of millions of records.
 7. Unless the program calls `freeze`, a ring never freezes with more than half of its share unused,
    except where under 4 bytes of the share are left.
 8. `:too_late` always means that the ring is frozen.
 9. A record that's too large for the whole ring is only counted, and never freezes it.
-10. `was_triggered` is true exactly when some call of `trigger` has returned true.
+10. `was_triggered` is true exactly when some call of `trigger` has returned true in this recording.
 11. The run-on gets its whole share, even if that costs all of the lead-up.
 12. The recorder has no clock. If the ride goes quiet after a trigger, or offers only records that
     are skipped, it waits for the control program to call `freeze`.
@@ -30,12 +38,17 @@ None.
 16. Opening never panics, and refuses any log that's been cut short or has one byte changed.
 17. Opening takes time and memory in proportion to the bytes given, whatever numbers they state.
 18. The package touches no files, and the demo never replaces one.
+19. Rearming returns true just when the recorder is frozen, by itself or by hand, with no save under
+    way. Otherwise it changes nothing, so a stray call can't cost the recording of a stop.
+20. A rearmed recorder answers every later call just as a new one of the same capacity and share
+    would, however many times it's been rearmed.
+21. No record from before a rearm is ever read back or counted as part of the new recording.
+22. Rearming allocates nothing, and takes under a millisecond for a ring of 256 MiB.
 
 ## Other rules
 
 - Records may be empty.
 - The share is rounded down to whole bytes.
-- A frozen recorder can't be rearmed. To record again, make a new one.
 - Records that are offered to a frozen recorder still add to `offered` and `refused`. One that's too
   large for the ring is still called `:too_large`, and any other is `:too_late`, however much of the
   share is unused.
