@@ -41,7 +41,7 @@ pub type Ring<sector_size> {
   newest_size: u32 = 0,
   sector_end: Size,  // The end of the sector that the head is in.
   checkpoints: List<Checkpoint>,
-  // Every record that was ever pushed, oldest first. Only proofs have it.
+  // Every record pushed since the ring was made or cleared, oldest first. Only proofs have it.
   pub readonly history: ProofOnly<List<List<u8>>> = proof_only([]),
 }
   where link_size <= bytes.size <= 1 << 32,
@@ -73,6 +73,17 @@ pub fn Ring.new(capacity: Capacity) -> Ring<sector_size> {
     sector_end: min(sector_size, capacity),
     checkpoints: List.filled(checkpoint_count(capacity, sector_size), Checkpoint {}),
   }
+}
+
+// Forgets every record. Their bytes stay, but a reader never walks back past the first new frame.
+pub fn Ring.clear(edit self) {
+  claim @capacity() == (old self).capacity() and @history == []
+
+  @head = 0
+  @newest_size = 0
+  @sector_end = min(sector_size, @bytes.size)
+  @checkpoints.fill(Checkpoint {})
+  @history = proof_only([])
 }
 
 pub fn Ring.capacity(self) -> Capacity { @bytes.size }

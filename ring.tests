@@ -111,3 +111,17 @@ test "a link that needs three bytes can be cut after any of them" {
   for number, record in records { ring.add(record, number + 1) }
   expect ring.held(3) == records
 }
+
+test "a cleared ring is a new one but for its bytes, and none of those is read back" {
+  var rng = random.new(u64(each(0..100)))
+  capacity = rng.between(4, 100)
+  var ring = Ring<16>.new(capacity)
+  for number in 0..30 {
+    ring.add(rng.bytes(rng.between(0, capacity - 4)), number + 1)
+  }
+
+  ring.clear()
+  expect ring.held(0) == []
+  expect ring.is_same_as(Ring { ..Ring<16>.new(capacity), bytes: ring.bytes })
+  ring.check(List.filled_by(30, _ => rng.between(0, (capacity - 4) / 5)))
+}
