@@ -27,9 +27,11 @@ const longest_walk = 32 << 10
 
 pub type Percent = Int where 0 <= it <= 100
 
-// A recorder only ever moves from left to right through these.
+// A recording only ever moves from left to right through these. `rearm` begins another.
 pub type Phase = armed | triggered | frozen
 
+// Its records, its counts and its trigger are those of one recording, which began with `new` or
+// with the last `rearm` that returned true.
 pub type Recorder {
   ring: Ring<sector_size>,
   pub readonly phase: Phase = :armed,
@@ -63,8 +65,8 @@ pub type Recorder {
     @ring.capacity() == (old @ring).capacity() and @share == old @share
   }
 
-  // Nothing thaws a frozen ring, changes a byte of it or moves the mark of its trigger.
-  claim every pub method {
+  // Only `rearm` thaws a frozen ring, changes it or moves the mark of its trigger.
+  claim every pub method except [rearm] {
     if old @phase is :frozen {
       @phase is :frozen
         and identical(@ring, old @ring)
@@ -80,16 +82,16 @@ pub type Recorder {
     }
   }
 
-  // Nothing renews the share after a trigger.
-  claim every pub method {
+  // Only `rearm` renews the share after a trigger.
+  claim every pub method except [rearm] {
     if old @phase is not :armed { @phase is not :armed and @share_left <= old @share_left }
   }
 
-  // Only `trigger` changes whether there was one.
-  claim every pub method except [trigger] { @was_triggered == old @was_triggered }
+  // Within a recording, only `trigger` changes whether there was one.
+  claim every pub method except [trigger, rearm] { @was_triggered == old @was_triggered }
 
-  // Only `append` changes the records or their counts.
-  claim every pub method except [append] {
+  // Within a recording, only `append` changes the records or their counts.
+  claim every pub method except [append, rearm] {
     identical(@ring, old @ring)
       and @offered == old @offered
       and @refused == old @refused
@@ -97,8 +99,8 @@ pub type Recorder {
       and @stored_after_trigger == old @stored_after_trigger
   }
 
-  // No other call disturbs a save.
-  claim every pub method except [begin_save, save_piece] { identical(@save, old @save) }
+  // No other call disturbs a save. `rearm` only drops one that's been taken to its end.
+  claim every pub method except [begin_save, save_piece, rearm] { identical(@save, old @save) }
 
 // How a claim describes a record: by its `bytes` and `is_after_trigger`.
 pub type Entry = history.Entry
@@ -111,7 +113,7 @@ pub spec fn Recorder.lead_up(self) -> [[u8]] {
 // Every record that was stored after the trigger.
 pub spec fn Recorder.run_on(self) -> [[u8]] { @ring.history.last_items(@stored_after_trigger) }
 
-// All that was ever stored, less only as many of the oldest as have to go for the rest to fit.
+// All that was stored, less only as many of the oldest as have to go for the rest to fit.
 pub spec fn Recorder.held(self) -> [Entry] {
   entries(@lead_up(), @run_on())[lost_count(@lead_up() + @run_on(), @ring.capacity())..]
 }
@@ -175,7 +177,7 @@ pub fn Recorder.max_record_size(self) -> Size {
   @ring.capacity() - record_overhead
 }
 
-// How many records have ever been stored, whether or not they're still held.
+// How many records this recording has stored, whether or not they're still held.
 fn Recorder.stored(self) -> Int { @offered - @refused }
 
 // Copies a record into the ring, pushing out as many of the oldest as it needs room for. A record
@@ -314,6 +316,42 @@ pub fn Recorder.freeze(edit self) {
   claim @phase is :frozen
 
   @phase = :frozen
+}
+
+// Ends a frozen recording, and begins another in the same ring. Returns false, and changes nothing,
+// if the recorder isn't frozen or a save is under way.
+pub fn Recorder.rearm(edit self) -> Bool {
+  claim never allocates
+  claim never panics
+  claim terminates
+  claim never uses ring.link_at  // It doesn't walk the records that it forgets.
+
+  claim result == (old @phase is :frozen and (old self).unsaved() == [])
+  claim if result {
+    @phase is :armed
+      and not @was_triggered
+      and @offered == 0
+      and @refused == 0
+      and @share_left == @share
+      and @lead_up() == []
+      and @run_on() == []
+      and @unsaved() == []
+  } else {
+    identical(self, old self)
+  }
+
+  // The rest of a save is still in the ring, where new records would overwrite it.
+  if @phase is not :frozen or @save_remaining() > 0 { return false }
+
+  @ring.clear()
+  @phase = :armed
+  @was_triggered = false
+  @share_left = @share
+  @offered = 0
+  @refused = 0
+  @stored_after_trigger = 0
+  @save = none
+  true
 }
 
 // Walks at most 32 KiB of the ring, however large that is.

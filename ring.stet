@@ -271,7 +271,7 @@ pub Reader is Iterator {
   }
 }
 
-// A reader's place. It doesn't borrow the ring, but it's only good until the next push.
+// A reader's place. It doesn't borrow the ring, but it's only good until the next push or clear.
 pub type Bookmark { at: Size, previous_size: u32, pub readonly remaining: Int } where remaining >= 0
 
 // The bookmark is at the start of the newest `remaining` records, and they're all still whole.

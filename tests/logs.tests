@@ -1,4 +1,4 @@
-// What the tests of saving and of opening share.
+// What the tests of saving, opening and rearming share.
 import codec
 import flightrec { Recorder }
 
