@@ -71,6 +71,12 @@ fn Model.trigger(edit self) -> Bool {
   true
 }
 
+fn Model.rearm(edit self) -> Bool {
+  if @phase is not :frozen or not @unsaved.is_empty() { return false }
+  self = Model { capacity: @capacity, percent_after: @percent_after }
+  true
+}
+
 fn Model.counts(self) -> Counts {
   Counts { offered: @offered, held: @held.size, overwritten: @overwritten, refused: @refused }
 }
@@ -101,7 +107,7 @@ fn Model.take_piece(edit self, buffer_size: Size) -> List<u8> {
   piece
 }
 
-type Step = append(List<u8>) | trigger | freeze | begin_save | save_piece(u8)
+type Step = append(List<u8>) | trigger | freeze | rearm | begin_save | save_piece(u8)
 
 fn check_steps(capacity: Int, percent_after: Percent, steps: [Step]) {
   var recorder = Recorder.new(capacity, percent_after), model = Model { capacity, percent_after }
@@ -113,6 +119,7 @@ fn check_steps(capacity: Int, percent_after: Percent, steps: [Step]) {
         recorder.freeze()
         model.phase = :frozen
       }
+      :rearm => expect recorder.rearm() == model.rearm()
       :begin_save => expect recorder.begin_save() == model.begin_save()
       :save_piece(size) => expect take_piece(edit recorder, size) == model.take_piece(size)
     }
@@ -133,6 +140,8 @@ fn expect_same(recorder: Recorder, model: Model) {
   expect held == model.held
   expect recorder.phase == model.phase and recorder.was_triggered == model.was_triggered
   expect recorder.counts() == model.counts()
+  expect recorder.share == model.share()
+    and recorder.share_left == model.share() - model.share_used()
   expect recorder.save_remaining() == model.unsaved.size
 }
 
@@ -199,11 +208,12 @@ test "they agree on a save after many laps, whatever calls come between its piec
 
   steps.extend([:freeze, :begin_save])
   for _ in 0..100 {
-    steps.push(match rng.below(50) {
+    steps.push(match rng.below(53) {
       0 => Step.begin_save
       1..=3 => Step.trigger
       4..=6 => Step.freeze
       7..=19 => Step.append(rng.bytes(rng.between(0, capacity)))
+      20..=22 => Step.rearm
       else => Step.save_piece(u8(rng.below(20)))
     })
   }
@@ -223,4 +233,30 @@ test "they agree on a save wherever the end of the ring and the end of a piece f
       }
     }
   }
+}
+
+// A recording may stop short of the one before it or lap it, and may or may not be saved.
+test "they agree over several recordings in one ring" {
+  capacity = each(4, 50, 1000, 32_769, 100_000)
+  var rng = random.new(u64(capacity + each(0..3)))
+  var steps = List<Step>()
+  for _ in 0..6 {
+    length = rng.between(0, 30)
+    trigger_at = rng.between(0, 30)
+    for at in 0..length {
+      if at == trigger_at { steps.push(:trigger) }
+      if rng.chance(0.1) { steps.push(:rearm) }
+      steps.push(:append(rng.bytes(rng.between(0, capacity / 4))))
+    }
+
+    steps.push(:freeze)
+    if capacity <= 1000 and rng.chance(0.5) {
+      steps.push(:begin_save)
+      for _ in 0..5 { steps.extend([:rearm, :save_piece(255)]) }
+    }
+
+    steps.push(:rearm)
+  }
+
+  check_steps(capacity, rng.between(0, 100), steps)
 }
