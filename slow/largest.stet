@@ -1,5 +1,5 @@
-// Fills the largest ring with the largest record, across the ring's end, and saves and opens its
-// log. It needs 12 GiB of memory, so it's kept out of test/.
+// Fills the largest ring with the largest record, across the ring's end, saves and opens its log,
+// and rearms it. It needs 12 GiB of memory, so it's kept out of test/.
 import flightrec { Counts, Recorder, SavedLog }
 
 // The largest record is skipped while over half of the share is unused, and too late at just half.
@@ -34,6 +34,18 @@ fn check_most_records() {
   if log.records().count() != 1 << 30 { panic("the log has lost a record") }
 }
 
+fn check_rearmed(edit recorder: Recorder, largest: [u8]) {
+  if not recorder.rearm() or not recorder.trigger() { panic("the ring wasn't rearmed") }
+  if recorder.records().count() != 0 { panic("an old record is still held") }
+  if recorder.append(largest) != :stored { panic("the share wasn't renewed") }
+
+  record = recorder.records().first() else panic("the new record is gone")
+  if record.parts().0 != largest { panic("the new record changed") }
+
+  expected = Counts { offered: 1, held: 1, overwritten: 0, refused: 0 }
+  if recorder.counts() != expected { panic("{recorder.counts()} should be {expected}") }
+}
+
 fn main() {
   check_most_records()
 
@@ -63,4 +75,7 @@ fn main() {
   if saved.parts().0 != largest or not saved.is_after_trigger { panic("the saved record changed") }
   if log.counts() != expected or log.share_left != 0 { panic("the log's numbers are wrong") }
   Console.print("Saved and opened them.")
+
+  check_rearmed(edit recorder, noise[..largest.size])
+  Console.print("Rearmed the ring, and filled it again.")
 }

@@ -1,0 +1,69 @@
+// Records a second stop in a ring of 4 MiB, and times rearming one of 256 MiB.
+import flightrec { Counts, Recorder }
+
+// Each record is its own number in the recording.
+fn offer(edit recorder: Recorder, count: Int, size: Size) {
+  for _ in 0..count { _ = recorder.append(recorder.offered.zero_pad(size)) }
+}
+
+// Checks that the recorder holds just the records of 20 bytes numbered first..end.
+fn check_held(recorder: Recorder, first: Int, end: Int, after_trigger: Int) {
+  var number = first
+  for record in recorder.records() {
+    if record.bytes() != number.zero_pad(20).bytes { panic("record {number} has changed") }
+    if record.is_after_trigger != (number >= end - after_trigger) { panic("the trigger has moved") }
+    number += 1
+  }
+
+  if number != end { panic("the records stop at {number}, and not at {end}") }
+}
+
+fn check_second_stop() {
+  var recorder = Recorder.new(4 << 20, percent_after: 25), buffer = [u8(0); 4096]
+  offer(edit recorder, 1_000_000, size: 12)
+  _ = recorder.trigger()
+  offer(edit recorder, 100_000, size: 12)
+  if not recorder.begin_save() { panic("the save didn't begin") }
+  while recorder.save_remaining() > 0 { _ = recorder.save_piece(edit buffer) }
+
+  if not recorder.rearm() { panic("the saved recorder wasn't rearmed") }
+  if recorder.begin_save() { panic("a rearmed recorder began a save") }
+  offer(edit recorder, 10, size: 20)
+  check_held(recorder, 0, 10, after_trigger: 0)
+
+  offer(edit recorder, 299_990, size: 20)
+  _ = recorder.trigger()
+  offer(edit recorder, 50_000, size: 20)
+  if recorder.phase != :frozen or recorder.share_left != 16 { panic("the share wasn't renewed") }
+
+  counts = Counts { offered: 350_000, held: 174_762, overwritten: 168_928, refused: 6310 }
+  if recorder.counts() != counts { panic("{recorder.counts()} should be {counts}") }
+  check_held(recorder, 168_928, 168_928 + 174_762, after_trigger: 43_690)
+}
+
+// Fills the ring past its end and rearms it. Returns how long the rearming took.
+fn fill_and_rearm(edit recorder: Recorder) -> Duration {
+  for _ in 0..17_000_000 { _ = recorder.append("twelve bytes") }
+  recorder.freeze()
+  if recorder.counts().overwritten == 0 { panic("the ring isn't full") }
+
+  start = Clock.monotonic()
+  if not recorder.rearm() { panic("the full recorder wasn't rearmed") }
+  time = Clock.monotonic() - start
+
+  _ = recorder.append("a")
+  held = recorder.records().map(record => record.bytes().utf8_lossy())
+  if held != ["a"] { panic("it doesn't hold just the new record") }
+  time
+}
+
+fn main() {
+  check_second_stop()
+
+  // A busy machine can hold up any one try, so the quickest is judged.
+  var recorder = Recorder.new(256 << 20, percent_after: 25)
+  var quickest = fill_and_rearm(edit recorder)
+  for _ in 0..4 { quickest = min(quickest, fill_and_rearm(edit recorder)) }
+  if quickest >= 1ms { panic("rearming 256 MiB took {quickest}") }
+  Console.print("Every recording was intact, and rearming 256 MiB took {quickest}.")
+}
