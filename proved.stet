@@ -4,7 +4,7 @@ import ./flightrec { Capacity, Percent, Recorder, SavedLog }
 import ./history { lost_count, run_on_costs_only_its_share, space_for }
 import ./log_format { change_is_no_log, cut_is_no_log, is_log, reads_back }
 
-pub type Call = append(List<u8>) | trigger | freeze | begin_save | save_piece(List<u8>)
+pub type Call = append(List<u8>) | trigger | freeze | rearm | begin_save | save_piece(List<u8>)
 
 pub data Line { bytes: List<u8>, is_after_trigger: Bool }
 
@@ -13,6 +13,7 @@ fn make(edit recorder: Recorder, call: Call) {
     :append(record) => _ = recorder.append(record)
     :trigger => _ = recorder.trigger()
     :freeze => recorder.freeze()
+    :rearm => _ = recorder.rearm()
     :begin_save => _ = recorder.begin_save()
     :save_piece(buffer) => _ = next_piece(edit recorder, buffer)
   }
@@ -56,8 +57,8 @@ pub fn short_ride(capacity: Capacity, percent_after: Percent, records: [List<u8>
   read_log(recorder)
 }
 
-// Whatever came earlier and whatever follows, the log has the last reading before a stop and then
-// the report on it, if each fits in its own part of the ring.
+// Whatever came earlier and whatever follows short of a rearm, the log has the last reading before
+// a stop and then the report on it, if each fits in its own part of the ring.
 pub fn emergency_stop(
   recorder: Recorder,
   reading: [u8],
@@ -67,7 +68,8 @@ pub fn emergency_stop(
   spec is_roomy = recorder.phase is :armed
     and reading.size + recorder.share_left <= recorder.max_record_size()
     and report.size + 4 <= recorder.share_left
-  claim if is_roomy {
+  spec is_kept = is_roomy and not later.has(:rearm)
+  claim if is_kept {
     any i in 1..result.size {
       result[i - 1] == Line { bytes: reading, is_after_trigger: false }
         and result[i] == Line { bytes: report, is_after_trigger: true }
@@ -81,8 +83,12 @@ pub fn emergency_stop(
   spec stopped = running
   for call in later {
     // Later calls leave the lead-up alone, and can only add to the run-on.
-    invariant running.phase is not :armed and running.lead_up() == stopped.lead_up()
-    invariant stopped.run_on().is_prefix_of(running.run_on())
+    invariant if not later.has(:rearm) {
+      running.phase is not :armed
+        and running.lead_up() == stopped.lead_up()
+        and stopped.run_on().is_prefix_of(running.run_on())
+    }
+
     invariant running.share == stopped.share
     invariant running.max_record_size() == stopped.max_record_size()
 
@@ -94,7 +100,7 @@ pub fn emergency_stop(
   spec run_on = running.run_on()
   spec capacity = running.max_record_size() + 4
   spec report_at = lead_up.size - lost_count(lead_up + run_on, capacity)
-  proof if is_roomy {
+  proof if is_kept {
     prove lead_up[lead_up.size - 1..] == [reading] and run_on[0] == report
     prove space_for(lead_up[lead_up.size - 1..]) <= capacity - running.share
     run_on_costs_only_its_share(lead_up, run_on, running.share, capacity)
@@ -140,15 +146,15 @@ pub fn steady_readings(edit recorder: Recorder, readings: [List<u8>]) {
   }
 }
 
-// A frozen log reads the same, whatever calls follow.
+// A frozen log reads the same, whatever calls follow short of a rearm.
 pub fn after_freezing(recorder: Recorder, later: [Call]) -> List<Line> {
-  claim result == read_log(recorder)
+  claim if not later.has(:rearm) { result == read_log(recorder) }
 
   var frozen = copy recorder
   frozen.freeze()
   spec held = frozen.held()
   for call in later {
-    invariant frozen.phase is :frozen and frozen.held() == held
+    invariant if not later.has(:rearm) { frozen.phase is :frozen and frozen.held() == held }
 
     make(edit frozen, call)
   }
