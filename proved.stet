@@ -1,6 +1,6 @@
 // What must never happen to an engineer's log, over many calls. These functions make the calls as a
 // control program would, and are here only to be proved.
-import ./flightrec { Capacity, Percent, Recorder, SavedLog }
+import ./flightrec { Capacity, Outcome, Percent, Recorder, SavedLog }
 import ./history { lost_count, run_on_costs_only_its_share, space_for }
 import ./log_format { change_is_no_log, cut_is_no_log, is_log, reads_back }
 
@@ -8,14 +8,19 @@ pub type Call = append(List<u8>) | trigger | freeze | rearm | begin_save | save_
 
 pub data Line { bytes: List<u8>, is_after_trigger: Bool }
 
-fn make(edit recorder: Recorder, call: Call) {
+type Answer = nothing | outcome(Outcome) | accepted(Bool) | piece(List<u8>)
+
+fn make(edit recorder: Recorder, call: Call) -> Answer {
   match call {
-    :append(record) => _ = recorder.append(record)
-    :trigger => _ = recorder.trigger()
-    :freeze => recorder.freeze()
-    :rearm => _ = recorder.rearm()
-    :begin_save => _ = recorder.begin_save()
-    :save_piece(buffer) => _ = next_piece(edit recorder, buffer)
+    :append(record) => :outcome(recorder.append(record))
+    :trigger => :accepted(recorder.trigger())
+    :freeze => {
+      recorder.freeze()
+      :nothing
+    }
+    :rearm => :accepted(recorder.rearm())
+    :begin_save => :accepted(recorder.begin_save())
+    :save_piece(buffer) => :piece(next_piece(edit recorder, buffer))
   }
 }
 
@@ -92,7 +97,7 @@ pub fn emergency_stop(
     invariant running.share == stopped.share
     invariant running.max_record_size() == stopped.max_record_size()
 
-    make(edit running, call)
+    _ = make(edit running, call)
   }
 
   log = read_log(running)
@@ -122,7 +127,7 @@ pub fn whole_ride(capacity: Capacity, percent_after: Percent, calls: [Call]) -> 
   }
 
   var recorder = Recorder.new(capacity, percent_after)
-  for call in calls { make(edit recorder, call) }
+  for call in calls { _ = make(edit recorder, call) }
 
   recorder
 }
@@ -156,7 +161,7 @@ pub fn after_freezing(recorder: Recorder, later: [Call]) -> List<Line> {
   for call in later {
     invariant if not later.has(:rearm) { frozen.phase is :frozen and frozen.held() == held }
 
-    make(edit frozen, call)
+    _ = make(edit frozen, call)
   }
 
   read_log(frozen)
@@ -187,7 +192,7 @@ pub fn whole_save(recorder: Recorder, between: [Call]) -> List<u8> {
     match call {
       :begin_save => {}
       :save_piece(buffer) => saved += next_piece(edit saving, buffer)
-      else => make(edit saving, call)
+      else => _ = make(edit saving, call)
     }
   }
 
@@ -239,4 +244,68 @@ pub fn open_changed(log: [u8], at: Size, byte: u8) -> SavedLog {
   changed[at] = byte
   proof if is_log(log) { change_is_no_log(log, at, byte) }
   SavedLog.open(changed)
+}
+
+// Whatever a recorder held, once it's rearmed it answers every call as a new one does, and reads
+// the same after any number of them.
+pub fn rearmed_is_as_new(
+  recorder: Recorder,
+  capacity: Capacity,
+  percent_after: Percent,
+  later: [Call],
+) -> Bool {
+  require capacity == recorder.max_record_size() + 4
+  require recorder.share == capacity * percent_after / 100
+  claim result == (recorder.phase is :frozen and recorder.save_remaining() == 0)
+
+  var rearmed = copy recorder, fresh = Recorder.new(capacity, percent_after)
+  if not rearmed.rearm() { return false }
+
+  for call in later {
+    invariant are_alike(rearmed, fresh)
+
+    if make(edit rearmed, call) != make(edit fresh, call) { return false }
+  }
+
+  read_log(rearmed) == read_log(fresh)
+    and rearmed.counts() == fresh.counts()
+    and rearmed.phase == fresh.phase
+    and rearmed.was_triggered == fresh.was_triggered
+    and rearmed.share == fresh.share
+    and rearmed.share_left == fresh.share_left
+    and rearmed.max_record_size() == fresh.max_record_size()
+    and rearmed.save_remaining() == fresh.save_remaining()
+}
+
+// All that a recorder's answers depend on.
+spec fn are_alike(a: Recorder, b: Recorder) -> Bool {
+  a.phase == b.phase
+    and a.was_triggered == b.was_triggered
+    and a.max_record_size() == b.max_record_size()
+    and a.share == b.share
+    and a.refused == b.refused
+    and a.lead_up() == b.lead_up()
+    and a.run_on() == b.run_on()
+    and a.unsaved() == b.unsaved()
+}
+
+// The log of one stop never shows or counts a record from an earlier one.
+pub fn next_stop(edit recorder: Recorder, later: [Call]) -> List<Line> {
+  require recorder.phase is :frozen, recorder.save_remaining() == 0
+  claim every line in result { was_offered(line.bytes, later) }
+  claim recorder.counts().offered <= later.count(call => call is :append(_))
+
+  _ = recorder.rearm()
+  for done, call in later {
+    invariant every record in recorder.lead_up() + recorder.run_on() { was_offered(record, later) }
+    invariant recorder.offered <= later[..done].count(each => each is :append(_))
+
+    _ = make(edit recorder, call)
+  }
+
+  read_log(recorder)
+}
+
+spec fn was_offered(record: [u8], calls: [Call]) -> Bool {
+  any call in calls { call is :append(bytes) and bytes == record }
 }
