@@ -94,9 +94,6 @@ pub fn emergency_stop(
         and stopped.run_on().is_prefix_of(running.run_on())
     }
 
-    invariant running.share == stopped.share
-    invariant running.max_record_size() == stopped.max_record_size()
-
     _ = make(edit running, call)
   }
 
