@@ -40,11 +40,12 @@ saved log.
 |-|-|
 | `Recorder.new(capacity, percent_after)` | Allocates a ring of 4 bytes to 4 GiB. `percent_after`, from 0 to 100, is the share of it that may be filled after a trigger. |
 | `append(bytes)` | Copies a record in, pushing out the oldest as needed. Returns `:stored`, `:too_large` (over `max_record_size()`, or too long for the share as below) or `:too_late` (the ring is frozen). |
-| `trigger()` | Starts the run-on. Only the first trigger counts, and any other returns false. |
+| `trigger()` | Starts the run-on. Only a recording's first trigger counts, and any other returns false. |
 | `freeze()` | Freezes the ring now. |
+| `rearm()` | Ends a frozen recording, and begins another in the same ring. Returns false, and changes nothing, if the ring isn't frozen or a save is under way. |
 | `records()` | Iterates over what's held, oldest first. A record has `size()`, `is_after_trigger`, `bytes()` for a copy, and `parts()` for two slices of the ring itself. |
 | `counts()` | Returns `offered`, `held`, `overwritten` and `refused`. |
-| `was_triggered` | A field that's true once a call of `trigger` has returned true, and can be read in any phase at no cost. It tells an emergency stop from a ring that was only frozen by hand, even if nothing was stored afterwards. |
+| `was_triggered` | A field that's true once a call of `trigger` has returned true in this recording, and can be read in any phase at no cost. It tells an emergency stop from a ring that was only frozen by hand, even if nothing was stored afterwards. |
 | `phase`, `share`, `share_left`, `offered`, `refused` | Fields that can be read at no cost. The phase is `:armed`, `:triggered` or `:frozen`. `share` is the whole share in bytes. `share_left` is its unused bytes, and freezing doesn't clear it. |
 | `begin_save()` | Begins a save of the log, or starts it over. Returns false, and changes nothing, unless the ring is frozen. |
 | `save_piece(edit buffer)` | Fills a buffer of any size with the save's next bytes, and returns how many. Only the last piece may be short. It's 0 with no save under way. |
@@ -81,6 +82,27 @@ if recorder.begin_save() {
 `Counts`, like a recorder's, so the same code prints both. To take either's `records()`, ask for an
 `Iterator of Record`. The log keeps the list of bytes that it's given, or a copy if you still use
 them, and needs no other memory.
+
+## Rearming
+
+When the ride reopens, rearm the recorder that you have. That allocates nothing, and fits in one turn
+of the control loop. It ends the old recording, so read or save that first:
+
+```stet
+if recorder.rearm() {
+  _ = recorder.append("gates open")
+}
+```
+
+The recorder is then like a new one of the same capacity and share. It's `:armed` and holds no
+records, its four counts are 0, `was_triggered` is false and the whole share is unused. You can do
+this any number of times. The old bytes aren't wiped from memory, but no call gives them back.
+
+So that a stray call can't cost the recording of a stop, `rearm` returns false and changes nothing:
+
+- while the recorder is `:armed` or `:triggered`;
+- while a save is under way, since the rest of its log is still in the ring. Try again once
+  `save_remaining()` is 0. To give up on a save, take its remaining pieces and drop them.
 
 ## The format of a log
 
@@ -140,16 +162,20 @@ with the counts read after every 100,000. It takes about 0.25 s, or 5 ns a recor
 - Besides the ring, a recorder keeps 16 bytes for each 32 KiB of it.
 - `begin_save()` makes the same walk as `counts()`. A piece of 4,096 bytes then takes 1 to 10 µs,
   however large the ring or the record. Opening a log of 4 MiB takes up to 4 ms.
+- `rearm()` resets those 16 bytes for each 32 KiB, and leaves the ring's own bytes alone. It takes
+  up to about 60 µs for a ring of 256 MiB, and about 0.3 ms for a full one of 4 GiB.
 
-To time your own machine on ten such days, on some very different loads, and on saving:
+To time your own machine on ten such days, on some very different loads, on saving and on rearming:
 
     stet build bench/day.stet -o tmp/day && time tmp/day
     stet build bench/odd.stet -o tmp/odd && tmp/odd
     stet build bench/save.stet -o tmp/save && tmp/save
+    stet build bench/rearm.stet -o tmp/rearm && tmp/rearm
 
 ## What's proved
 
-These hold for every size of ring and record, and any order of calls.
+These hold for every size of ring and record, and any order of calls. Those on records, counts, the
+trigger and the share are about one recording, from `new` or the last `rearm` that returned true.
 
 - `records()` gives the records that `append` called `:stored`: whole, in order and exactly as
   written, even where they meet the end of the ring. That covers `bytes()`, `size()` and the two
@@ -171,7 +197,13 @@ These hold for every size of ring and record, and any order of calls.
   than half of the share unused, except where under 4 bytes of it are left.
 - After a trigger, records that each take up at most half of the share always freeze the ring, by
   the time that they add up to more than the share.
-- Once the ring is frozen, no call changes a byte of it, moves the trigger's mark or thaws it.
+- Once the ring is frozen, no call but `rearm` changes it, moves the trigger's mark or thaws it.
+- `rearm` returns true exactly when the ring is frozen with no save under way, and otherwise changes
+  nothing.
+- A rearmed recorder answers every later call just as a new one of the same capacity and share would.
+  That covers the calls' results, a save's pieces, the records, their marks, the counts and the
+  fields, but not where `parts()` divides a record.
+- After a rearm, only records that were offered since are read back or counted.
 - A save begins exactly when the ring is frozen, and saving never changes the records, counts or
   phase. Each piece fills the buffer unless fewer bytes remain, and leaves the rest of it alone.
 - A save that's taken to its end is in the format above, and opens as exactly the log that the
@@ -196,17 +228,19 @@ Stet changes its memory, and that Stet's own CRC-32 keeps its claims.
 ## What's only tested
 
 - Where `parts()` divides a record, and that the second part is empty unless the end of the ring
-  cuts it.
+  cuts it. So it's only tested that a rearmed recorder divides its records where a new one would.
+- That rearming a ring of 256 MiB takes under a millisecond, as the quickest of five tries.
 - The demo's ride, its record format, its printed log and its `save` and `show`.
 
 The tests also try the proved rules on running code. They compare the recorder with a plain list,
 try every position of the wrap in small rings, and read back every size up to 100,000 bytes and some
 of 16 MiB or more. They check the counts throughout a run of 50 million records, and every byte that
-survives it. They compare saved logs with known bytes, and open damaged and forged ones.
-slow/largest.stet, which the gate doesn't run, tries the largest ring, record and log.
+survives it. They compare saved logs with known bytes, and open damaged and forged ones. They make
+several recordings in one ring, of up to 256 MiB.
+slow/largest.stet, which the gate doesn't run, tries the largest ring, record and log, and rearms it.
 
-The times and the memory under Speed are only measured by hand, so nothing fails if appending, saving
-or opening gets a few times slower.
+The times and the memory under Speed are only measured by hand, so nothing fails if appending,
+saving, opening or rearming gets a few times slower.
 
 `new` checks at run time that its arguments are in range, and panics if they aren't. For numbers
 from outside, `Capacity.of(n)` and `Percent.of(n)` return none instead.
