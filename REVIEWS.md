@@ -1,0 +1,48 @@
+# Reviews
+
+## 2027-01-06, at 28e1711 (after `rearm` was added)
+
+**No bug found.**
+
+### What I tried
+
+- A separate program that imports the package, against a Python model of README.md's rules. They
+  agreed on every answer, including where `parts()` divides a record. That was 1,800 recorders, 10.6
+  million appends and 6,598 rearms that succeeded, among triggers, freezes, refused rearms and saves
+  that were whole, partial or begun again. Rings had 4 to 200,000 bytes, and records were aimed at
+  the ring's end, each 32 KiB of it, and the end and the half of the share.
+- 240,000 forged logs with a right checksum, against a Python reader. They agreed on the 63,735 that
+  open, and on the reason for each of the rest. Logs that were stored inside a log opened too.
+- Four recordings in one ring of 256 MiB. Each rearm took 18 to 25 µs, and memory stayed at 257 MiB.
+  Keeping a `Record` across a rearm doesn't compile.
+- README.md's first example, the four benches, and slow/largest.stet with its ring of 4 GiB.
+- The demo, with files that exist, links, dangling links, folders, odd and long names, a pipe, 20
+  saves to one name at once, logs that were cut short or doubled, terminal controls in records,
+  records of 256 MiB, and 4 million empty ones.
+
+### For the owner to decide
+
+I saw each of these. None breaks SPEC.md, README.md or NOTES.md, but each could hurt a user.
+
+1. **A save that's abandoned keeps the next stop from being recorded.** Freeze, begin a save, take
+   one piece and give up, as on a full disk. `rearm` and `trigger` then return false, and a fault
+   report is `:too_late`. The ticket has every frozen recorder rearm, and this is NOTES.md's open
+   question. The way out that README.md gives, to take the rest and drop it, cost 65,536 pieces of
+   4 KiB and 170 to 620 ms for a full ring of 256 MiB. The ticket was filed over a delay of 57 ms.
+   Should there be a call to give up a save?
+2. **The demo's `show` doesn't mention a stop that has no records after it.** Take 4 bytes at 0%,
+   offer an empty record, trigger and save (the ticket's case 4). `show` prints no EMERGENCY STOP
+   line, and its output is the same as for that log with no trigger. The line is also missing for
+   65,536 bytes at 5%, with only reports of 4,000 bytes between the trigger and `freeze`. The demo's
+   own ride never writes such a log. Should `show` say that there was a trigger?
+3. **`show` turns some plain text into readings that were never made.** `Wheel 3 stuck` is shown as
+   `181858442.4 s  wheels 1308.8 2947.2 3006.8 2749.1 km/h`, `Main brake failed` as
+   `54410684.9 s  brake failed`, and `MAYDAY` as `109499833.7 s  Y`. NOTES.md allows this for records
+   of the ride's shape. But that takes in any line of 5 to 255 bytes that begins with `M`, and
+   README.md's own example records plain text. Should `show` have a way to print records as they are?
+4. **A stray `rearm` can still cost a stop, between the freeze and `begin_save`.** There it returns
+   true, and the records are gone unread. The ticket asks for that, but README.md and rule 19 of
+   NOTES.md repeat its words that "a stray call can't cost the recording of a stop".
+
+README.md's three limits, which the owner has already settled, behave as it says: a long report can
+be lost, the run-on can push out all of the lead-up, and skipped records never freeze the ring.
