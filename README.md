@@ -174,8 +174,9 @@ To time your own machine on ten such days, on some very different loads, on savi
 
 ## What's proved
 
-These hold for every size of ring and record, and any order of calls. Those on records, counts, the
-trigger and the share are about one recording, from `new` or the last `rearm` that returned true.
+These hold for every size of ring and record, and any order of calls.
+
+Within one recording, which begins with `new` or with a `rearm` that returns true:
 
 - `records()` gives the records that `append` called `:stored`: whole, in order and exactly as
   written, even where they meet the end of the ring. That covers `bytes()`, `size()` and the two
@@ -197,33 +198,45 @@ trigger and the share are about one recording, from `new` or the last `rearm` th
   than half of the share unused, except where under 4 bytes of it are left.
 - After a trigger, records that each take up at most half of the share always freeze the ring, by
   the time that they add up to more than the share.
-- Once the ring is frozen, no call but `rearm` changes it, moves the trigger's mark or thaws it.
+- Once the ring is frozen, no call but `rearm` thaws it, or changes its records or their marks.
+  Records that are offered to it are still counted, as refused.
+
+Rearming:
+
 - `rearm` returns true exactly when the ring is frozen with no save under way, and otherwise changes
   nothing.
 - A rearmed recorder answers every later call just as a new one of the same capacity and share would.
   That covers the calls' results, a save's pieces, the records, their marks, the counts and the
   fields, but not where `parts()` divides a record.
 - After a rearm, only records that were offered since are read back or counted.
+
+Saving and opening:
+
 - A save begins exactly when the ring is frozen, and saving never changes the records, counts or
   phase. Each piece fills the buffer unless fewer bytes remain, and leaves the rest of it alone.
 - A save that's taken to its end is in the format above, and opens as exactly the log that the
-  recorder held when it began, whatever the pieces' sizes and whatever other calls came between
-  them. That covers the records, their marks, the counts and the log's four fields.
+  recorder held when it began, with the same records, marks, counts, `capacity`, `share`,
+  `share_left` and `was_triggered`. The pieces may have any sizes, and any call may come between
+  them except `begin_save`, which starts the save over.
 - Bytes open exactly when they're a possible log in that format, and any others are refused for the
   reason given above. A log that's been cut short or has one byte changed never opens.
+
+Work, memory and panics (no limit on time is proved):
+
 - To find the oldest record, `counts()`, `records()` and `begin_save()` read at most 8,192 records'
-  sizes, each within 32 KiB of where the next record will go. A piece never makes that walk, and
-  visits at most one record for every 4 bytes of its buffer, and two more. Opening visits at most
-  one for every 2 bytes given. Those bound the walks, and aren't limits on time.
+  sizes, each within 32 KiB of where the next record will go.
+- `save_piece` never repeats that search, and visits at most one record for every 4 bytes of its
+  buffer, and two more. Opening visits at most one record for every 2 bytes given.
 - Of the calls above, only `new` and `bytes()` allocate, apart from any copy that's made to pass
   `open` its bytes.
-- Every call ends, and so does each step through the records. None panics, unless memory runs out or
-  `append` is offered its 2^63rd record.
+- Every call ends, and so does each step through the records. None panics, unless `new` is given a
+  capacity or a percentage that's out of range, memory runs out, or `append` is offered its 2^63rd
+  record.
 
 The claims are in flightrec.stet and opening.stet. history.stet and log_format.stet define the words
 that they use, so read those too. proved.stet follows whole rides and saves through the public
-calls. The proofs are for the recorder's own sectors of 32 KiB. They take it that nothing outside
-Stet changes its memory, and that Stet's own CRC-32 keeps its claims.
+calls. The proofs assume that nothing outside Stet changes the recorder's memory, and that Stet's
+own CRC-32 keeps its claims.
 
 ## What's only tested
 
