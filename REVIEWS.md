@@ -1,5 +1,24 @@
 # Reviews
 
+## 2027-01-06, at eb0125b (a second look)
+
+**One small bug, in the demo. None found in the package.**
+
+### Bugs
+
+1. **The demo exits with 101 when it can't write its output.** Run `tmp/demo save ride.log`, and then
+   `tmp/demo show ride.log > /dev/full`, which stands for a full disk. It should exit with 1, since
+   NOTES.md says "2 for wrong arguments, and with 1 for any other failure". It printed "The program
+   couldn't write its standard output." and exited with 101. No data is lost.
+
+### What I tried
+
+- Read the package's code and the demo's against SPEC.md, the ticket, README.md and NOTES.md.
+- A `save` whose write fails, under a file size limit of 0. It exits with 1, and leaves no file.
+- File names that aren't UTF-8, including two that differ only in the bad byte. They're kept exactly,
+  and aren't mixed up. `-`, and names with a newline or a backslash, are saved as given. An empty
+  name and one that ends in a slash are refused with 1.
+
 ## 2027-01-06, at 28e1711 (after `rearm` was added)
 
 **No bug found.**
