@@ -18,6 +18,11 @@
 - File names that aren't UTF-8, including two that differ only in the bad byte. They're kept exactly,
   and aren't mixed up. `-`, and names with a newline or a backslash, are saved as given. An empty
   name and one that ends in a slash are refused with 1.
+- Appending in each phase, from an outside program: 10 million records of 8 to 32 bytes each time,
+  in 256 MiB. A record took 8 ns when armed, 14 ns when triggered and 4 ns when frozen.
+- Copying a recorder in the middle of a save, and then rearming and overwriting the original. The
+  copy refused to rearm, and finished the same log, which opened.
+- Saving 4 MiB a byte at a time, as 174,759 records and as one. Each took under 0.14 s, and opened.
 
 ## 2027-01-06, at 28e1711 (after `rearm` was added)
 
