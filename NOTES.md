@@ -2,11 +2,7 @@
 
 ## Open questions
 
-- **Should a program be able to give up a save, and rearm?** The ticket on rearming says that it
-  returns true for a frozen recorder, and doesn't mention a save that's under way. Rearming then
-  would break rule 13: the save would seem to reach its end, with a log that's cut short and a stop
-  that's gone. So rule 13 wins, and `rearm` returns false until the last byte has been taken. A
-  program that no longer wants its save, as when its disk is full, has to take the rest and drop it.
+None.
 
 ## Rules that must always hold
 
@@ -30,8 +26,9 @@ trigger and the share apply to each recording by itself, from its start.
 11. The run-on gets its whole share, even if that costs all of the lead-up.
 12. The recorder has no clock. If the ride goes quiet after a trigger, or offers only records that
     are skipped, it waits for the control program to call `freeze`.
-13. Only a frozen recorder can begin a save. One that's taken to its end opens as exactly the log
-    that the recorder held when it began, whatever the pieces' sizes and the calls between them.
+13. Only a frozen recorder can begin a save. One that's taken to its end, and not given up, opens as
+    exactly the log that the recorder held when it began, whatever the pieces' sizes and the calls
+    between them.
 14. Saving never changes the records, counts or phase.
 15. Saving allocates nothing. Beginning costs about as much as reading the counts, and a piece takes
     time in proportion to its own size, however large the ring or the record.
@@ -44,6 +41,11 @@ trigger and the share apply to each recording by itself, from its start.
     would, however many times it's been rearmed.
 21. No record from before a rearm is ever read back or counted as part of the new recording.
 22. Rearming allocates nothing, and takes under a millisecond for a ring of 256 MiB.
+23. Giving up returns true just when a save is under way, and ends that save, so the program can then
+    save again or rearm. Otherwise it changes nothing.
+24. Giving up a save never changes the records, counts or phase, and the pieces already taken from it
+    never open as a log.
+25. Giving up allocates nothing, and its time doesn't depend on the size of the ring or the log.
 
 ## Other rules
 
@@ -53,8 +55,8 @@ trigger and the share apply to each recording by itself, from its start.
   large for the ring is still called `:too_large`, and any other is `:too_late`, however much of the
   share is unused.
 - A recorder has one owner and no lock, so a program with several writers has to take turns.
-- A save is over once its last byte has been taken. A short piece leaves the rest of the buffer as
-  it was.
+- A save is under way from when it begins until its last byte has been taken or it's given up. A
+  short piece leaves the rest of the buffer as it was.
 - A log opens unless README.md calls it impossible, even if no recorder would have written it, such
   as one that has overwritten records and holds none.
 - The demo's `show` gives each record one line. One that isn't the ride's is shown whole, as text if
