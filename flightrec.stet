@@ -100,7 +100,9 @@ pub type Recorder {
   }
 
   // No other call disturbs a save. `rearm` only drops one that's been taken to its end.
-  claim every pub method except [begin_save, save_piece, rearm] { identical(@save, old @save) }
+  claim every pub method except [begin_save, save_piece, give_up_save, rearm] {
+    identical(@save, old @save)
+  }
 
 // How a claim describes a record: by its `bytes` and `is_after_trigger`.
 pub type Entry = history.Entry
@@ -442,6 +444,23 @@ pub fn Recorder.save_piece(edit self, edit buffer: [u8]) -> Size {
   size = min(buffer.size, save.remaining())
   save.fill(@ring, edit buffer[..size])
   size
+}
+
+// Ends a save without taking the rest of it, so that the recorder can be rearmed. Returns false,
+// and changes nothing, if no save is under way.
+pub fn Recorder.give_up_save(edit self) -> Bool {
+  claim never allocates
+  claim never panics
+  claim terminates
+
+  claim result == ((old self).unsaved() != [])
+  claim @unsaved() == [] and @phase == old @phase
+  claim result or identical(self, old self)
+
+  if @save_remaining() == 0 { return false }
+
+  @save = none
+  true
 }
 
 // How many bytes `save_piece` has yet to give, which is 0 with no save under way.

@@ -26,6 +26,11 @@ pub fn stop_log() -> List<u8> {
     """)
 }
 
+// Each record, and whether it came after the trigger.
+pub fn held(recorder: Recorder) -> List<(Text, Bool)> {
+  recorder.records().map(record => (record.bytes().utf8_lossy(), record.is_after_trigger))
+}
+
 pub fn take_piece(edit recorder: Recorder, buffer_size: Size) -> List<u8> {
   var buffer = List.filled(buffer_size, u8(0xee))
   size = recorder.save_piece(edit buffer)

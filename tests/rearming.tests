@@ -1,10 +1,5 @@
 import flightrec { Counts, Recorder }
-import ./logs { from_hex, save_whole, stop_log, stopped, take_piece }
-
-// Each record, and whether it came after the trigger.
-fn held(recorder: Recorder) -> List<(Text, Bool)> {
-  recorder.records().map(record => (record.bytes().utf8_lossy(), record.is_after_trigger))
-}
+import ./logs { from_hex, held, save_whole, stop_log, stopped, take_piece }
 
 test "only a frozen recorder is rearmed, and it's then like a new one" {
   var recorder = Recorder.new(24, percent_after: 50)

@@ -1,0 +1,46 @@
+import flightrec { Counts, SavedLog }
+import ./logs { from_hex, held, save_whole, stop_log, stopped, take_piece }
+
+test "giving up ends a save, and leaves the stop to be saved again" {
+  var recorder = stopped()
+  expect not recorder.give_up_save()
+
+  expect recorder.begin_save()
+  start = take_piece(edit recorder, 16)
+  expect recorder.save_remaining() == 64 and not recorder.rearm()
+  expect recorder.give_up_save()
+  expect recorder.save_remaining() == 0 and take_piece(edit recorder, 100) == []
+  expect not recorder.give_up_save()
+
+  expect recorder.phase == :frozen
+  expect held(recorder) == [("bbbb", false), ("cc", false), ("STOP", true)]
+  expect recorder.counts() == Counts { offered: 5, held: 3, overwritten: 1, refused: 1 }
+  expect SavedLog.open(start) fails :damaged
+
+  expect save_whole(edit recorder) == stop_log()
+  expect not recorder.give_up_save()
+}
+
+test "the next stop is recorded after a save was given up" {
+  var recorder = stopped()
+  expect save_whole(edit recorder) == stop_log()
+  expect recorder.begin_save() and recorder.give_up_save()
+  expect recorder.rearm() and not recorder.give_up_save()
+
+  expect recorder.append("dd") == :stored and recorder.trigger()
+  expect not recorder.give_up_save()
+  expect recorder.append("HALT") == :stored and recorder.append("") == :stored
+  expect recorder.phase == :frozen
+
+  log = save_whole(edit recorder)
+  expect log.size == 76 and log.ends_with(from_hex("42 23 ff 9d"))
+}
+
+test "a save can be given up anywhere before its last byte, and what was taken doesn't open" {
+  var recorder = stopped()
+  expect recorder.begin_save()
+  start = take_piece(edit recorder, each(0..80))
+  expect recorder.give_up_save() and take_piece(edit recorder, 100) == []
+  expect SavedLog.open(start) fails _
+  expect save_whole(edit recorder) == stop_log()
+}
