@@ -107,7 +107,13 @@ fn Model.take_piece(edit self, buffer_size: Size) -> List<u8> {
   piece
 }
 
-type Step = append(List<u8>) | trigger | freeze | rearm | begin_save | save_piece(u8)
+fn Model.give_up_save(edit self) -> Bool {
+  was_saving = not @unsaved.is_empty()
+  @unsaved = []
+  was_saving
+}
+
+type Step = append(List<u8>) | trigger | freeze | rearm | begin_save | save_piece(u8) | give_up_save
 
 fn check_steps(capacity: Int, percent_after: Percent, steps: [Step]) {
   var recorder = Recorder.new(capacity, percent_after), model = Model { capacity, percent_after }
@@ -122,6 +128,7 @@ fn check_steps(capacity: Int, percent_after: Percent, steps: [Step]) {
       :rearm => expect recorder.rearm() == model.rearm()
       :begin_save => expect recorder.begin_save() == model.begin_save()
       :save_piece(size) => expect take_piece(edit recorder, size) == model.take_piece(size)
+      :give_up_save => expect recorder.give_up_save() == model.give_up_save()
     }
 
     expect_same(recorder, model)
@@ -256,6 +263,26 @@ test "they agree over several recordings in one ring" {
     }
 
     steps.push(:rearm)
+  }
+
+  check_steps(capacity, rng.between(0, 100), steps)
+}
+
+// A save may be given up at its start, part of the way through or after its end.
+test "they agree when saves are given up, and the ring is saved again or rearmed" {
+  var rng = random.new(u64(each(0..200)))
+  capacity = rng.between(4, 300)
+  var steps = List<Step>()
+  for _ in 0..6 {
+    for _ in 0..rng.between(0, 20) {
+      if rng.chance(0.1) { steps.extend([:trigger, :give_up_save]) }
+      steps.push(:append(rng.bytes(rng.between(0, capacity / 4))))
+    }
+
+    steps.extend([:freeze, :begin_save])
+    for _ in 0..rng.below(4) { steps.push(:save_piece(u8(rng.below(100)))) }
+    steps.extend([:give_up_save, :save_piece(10), :give_up_save])
+    if rng.chance(0.5) { steps.push(:rearm) }
   }
 
   check_steps(capacity, rng.between(0, 100), steps)
