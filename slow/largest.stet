@@ -1,5 +1,5 @@
 // Fills the largest ring with the largest record, across the ring's end, saves and opens its log,
-// and rearms it. It needs 12 GiB of memory, so it's kept out of test/.
+// gives up another save and rearms it. It needs 12 GiB of memory, so it's kept out of test/.
 import flightrec { Counts, Recorder, SavedLog }
 
 // The largest record is skipped while over half of the share is unused, and too late at just half.
@@ -76,6 +76,7 @@ fn main() {
   if log.counts() != expected or log.share_left != 0 { panic("the log's numbers are wrong") }
   Console.print("Saved and opened them.")
 
+  if not recorder.begin_save() or not recorder.give_up_save() { panic("no save was given up") }
   check_rearmed(edit recorder, noise[..largest.size])
-  Console.print("Rearmed the ring, and filled it again.")
+  Console.print("Gave up a save, rearmed the ring, and filled it again.")
 }

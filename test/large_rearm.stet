@@ -1,4 +1,5 @@
-// Records a second stop in a ring of 4 MiB, and times rearming one of 256 MiB.
+// Records a second stop in a ring of 4 MiB, and times giving up a save and rearming in one of
+// 256 MiB.
 import flightrec { Counts, Recorder }
 
 // Each record is its own number in the recording.
@@ -41,13 +42,21 @@ fn check_second_stop() {
   check_held(recorder, 168_928, 168_928 + 174_762, after_trigger: 43_690)
 }
 
-// Fills the ring past its end and rearms it. Returns how long the rearming took.
-fn fill_and_rearm(edit recorder: Recorder) -> Duration {
+// Fills the ring past its end, perhaps begins a save, and rearms it. Returns how long it took to
+// give up the save and rearm.
+fn fill_and_rearm(edit recorder: Recorder, is_saving: Bool) -> Duration {
   for _ in 0..17_000_000 { _ = recorder.append("twelve bytes") }
   recorder.freeze()
   if recorder.counts().overwritten == 0 { panic("the ring isn't full") }
 
+  if is_saving {
+    var buffer = [u8(0); 4096]
+    _ = recorder.begin_save()
+    if recorder.save_piece(edit buffer) != 4096 { panic("the save gave no piece") }
+  }
+
   start = Clock.monotonic()
+  if is_saving and not recorder.give_up_save() { panic("the save wasn't given up") }
   if not recorder.rearm() { panic("the full recorder wasn't rearmed") }
   time = Clock.monotonic() - start
 
@@ -62,8 +71,15 @@ fn main() {
 
   // A busy machine can hold up any one try, so the quickest is judged.
   var recorder = Recorder.new(256 << 20, percent_after: 25)
-  var quickest = fill_and_rearm(edit recorder)
-  for _ in 0..4 { quickest = min(quickest, fill_and_rearm(edit recorder)) }
-  if quickest >= 1ms { panic("rearming 256 MiB took {quickest}") }
-  Console.print("Every recording was intact, and rearming 256 MiB took {quickest}.")
+  for (is_saving, job) in [(false, "Rearming"), (true, "Giving up and rearming")] {
+    var quickest = fill_and_rearm(edit recorder, is_saving)
+    for _ in 0..4 {
+      quickest = min(quickest, fill_and_rearm(edit recorder, is_saving))
+    }
+
+    if quickest >= 1ms { panic("{job} 256 MiB took {quickest}") }
+    Console.print("{job} 256 MiB took {quickest}.")
+  }
+
+  Console.print("Every recording was intact.")
 }
