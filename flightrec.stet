@@ -7,6 +7,7 @@ must only panic explicitly
 
 part opening
 
+import cost
 import ./history { entries, lost_count, space_for }
 import ./log_format { Header, contents_of, is_log, records_in, skip_records }
 import ./ring { Ring }
@@ -452,6 +453,7 @@ pub fn Recorder.give_up_save(edit self) -> Bool {
   claim never allocates
   claim never panics
   claim terminates
+  claim cost.steps() <= 10  // Whatever the size of the ring or the log.
 
   claim result == ((old self).unsaved() != [])
   claim @unsaved() == [] and @phase == old @phase

@@ -4,7 +4,14 @@ import ./flightrec { Capacity, Outcome, Percent, Recorder, SavedLog }
 import ./history { lost_count, run_on_costs_only_its_share, space_for }
 import ./log_format { change_is_no_log, cut_is_no_log, is_log, reads_back }
 
-pub type Call = append(List<u8>) | trigger | freeze | rearm | begin_save | save_piece(List<u8>)
+pub type Call =
+  | append(List<u8>)
+  | trigger
+  | freeze
+  | rearm
+  | begin_save
+  | save_piece(List<u8>)
+  | give_up_save
 
 pub data Line { bytes: List<u8>, is_after_trigger: Bool }
 
@@ -21,6 +28,7 @@ fn make(edit recorder: Recorder, call: Call) -> Answer {
     :rearm => :accepted(recorder.rearm())
     :begin_save => :accepted(recorder.begin_save())
     :save_piece(buffer) => :piece(next_piece(edit recorder, buffer))
+    :give_up_save => :accepted(recorder.give_up_save())
   }
 }
 
@@ -174,7 +182,7 @@ pub fn long_ride(edit recorder: Recorder, record: [u8]) {
 }
 
 // A save gives just the log from when it began, whatever the pieces' sizes and whatever calls come
-// between them. Beginning again starts over, so that call is left out.
+// between them. Beginning again and giving up would end the save, so those calls are left out.
 pub fn whole_save(recorder: Recorder, between: [Call]) -> List<u8> {
   require recorder.phase is :frozen
 
@@ -187,7 +195,7 @@ pub fn whole_save(recorder: Recorder, between: [Call]) -> List<u8> {
     invariant saved + saving.unsaved() == log
 
     match call {
-      :begin_save => {}
+      :begin_save | :give_up_save => {}
       :save_piece(buffer) => saved += next_piece(edit saving, buffer)
       else => _ = make(edit saving, call)
     }
@@ -241,6 +249,51 @@ pub fn open_changed(log: [u8], at: Size, byte: u8) -> SavedLog {
   changed[at] = byte
   proof if is_log(log) { change_is_no_log(log, at, byte) }
   SavedLog.open(changed)
+}
+
+// The pieces of a save that's given up never pass for a log, even with one that's asked for later.
+pub fn opens_once_given_up(recorder: Recorder, buffers: [List<u8>], later: List<u8>) -> Bool {
+  require recorder.phase is :frozen
+  claim not result
+
+  spec log = recorder.contents().encoding()
+  var saving = copy recorder, saved = List<u8>()
+  _ = saving.begin_save()
+  for buffer in buffers {
+    invariant saved + saving.unsaved() == log
+
+    saved += next_piece(edit saving, buffer)
+  }
+
+  if not saving.give_up_save() { return false }
+
+  saved += next_piece(edit saving, later)
+  proof reads_back(recorder.contents())
+  proof cut_is_no_log(log, saved.size)
+  _ = SavedLog.open(saved) catch _ { return false }
+  true
+}
+
+// However far a save has got, giving it up costs nothing of the stop, which can be saved again.
+pub fn save_again(recorder: Recorder, between: [Call]) -> List<u8> {
+  require recorder.phase is :frozen
+  claim result == recorder.contents().encoding()
+
+  var saving = copy recorder
+  _ = saving.give_up_save()
+  whole_save(saving, between)
+}
+
+// Nor does it cost the next stop: the ring is rearmed at once, and takes the trigger and a report.
+pub fn stop_after_giving_up(edit recorder: Recorder, report: [u8]) -> List<Line> {
+  require recorder.phase is :frozen, report.size + 4 <= recorder.share
+  claim recorder.was_triggered and result == [Line { bytes: report, is_after_trigger: true }]
+
+  _ = recorder.give_up_save()
+  _ = recorder.rearm()
+  _ = recorder.trigger()
+  _ = recorder.append(report)
+  read_log(recorder)
 }
 
 // Whatever a recorder held, once it's rearmed it answers every call as a new one does, and reads
