@@ -50,6 +50,7 @@ saved log.
 | `begin_save()` | Begins a save of the log, or starts it over. Returns false, and changes nothing, unless the ring is frozen. |
 | `save_piece(edit buffer)` | Fills a buffer of any size with the save's next bytes, and returns how many. Only the last piece may be short. It's 0 with no save under way. |
 | `save_remaining()` | Returns how many bytes of the save remain, or 0 with none under way. |
+| `give_up_save()` | Ends a save without taking the rest of it. The recorder stays frozen, with its records and counts. Returns false, and changes nothing, if no save is under way. |
 | `SavedLog.open(bytes)` | Opens a saved log, or fails with a `BadLog`. The log has `records()`, `counts()`, `capacity`, `share`, `share_left` and `was_triggered`, and can only be read. |
 
 A record takes up its own size plus 4 bytes, in both the ring and the share, and nothing is wasted
@@ -78,7 +79,11 @@ if recorder.begin_save() {
 }
 ```
 
-`SavedLog.open(bytes)` reads it back, in any program. Its records and counts are a `Record` and a
+If you can't finish a save, as when the disk is full, call `give_up_save()`. Until then the save is
+still under way, so the recorder can't be rearmed for the next stop. Afterwards no bytes remain, and
+you can save again from the start, or rearm. What you'd already taken is cut short, and won't open.
+
+`SavedLog.open(bytes)` reads a log back, in any program. Its records and counts are a `Record` and a
 `Counts`, like a recorder's, so the same code prints both. To take either's `records()`, ask for an
 `Iterator of Record`. The log keeps the list of bytes that it's given, or a copy if you still use
 them, and needs no other memory.
@@ -102,7 +107,7 @@ So that a stray call can't cost the recording of a stop, `rearm` returns false a
 
 - while the recorder is `:armed` or `:triggered`;
 - while a save is under way, since the rest of its log is still in the ring. Try again once
-  `save_remaining()` is 0. To give up on a save, take its remaining pieces and drop them.
+  `save_remaining()` is 0, or call `give_up_save()` first.
 
 ## The format of a log
 
@@ -162,6 +167,7 @@ with the counts read after every 100,000. It takes about 0.25 s, or 5 ns a recor
 - Besides the ring, a recorder keeps 16 bytes for each 32 KiB of it.
 - `begin_save()` makes the same walk as `counts()`. A piece of 4,096 bytes then takes 1 to 10 µs,
   however large the ring or the record. Opening a log of 4 MiB takes up to 4 ms.
+- `give_up_save()` only forgets the save's place, so its time doesn't depend on the ring or the log.
 - `rearm()` resets those 16 bytes for each 32 KiB, and leaves the ring's own bytes alone. It takes
   up to about 60 µs for a ring of 256 MiB, and about 0.3 ms for a full one of 4 GiB.
 
@@ -217,7 +223,11 @@ Saving and opening:
 - A save that's taken to its end is in the format above, and opens as exactly the log that the
   recorder held when it began, with the same records, marks, counts, `capacity`, `share`,
   `share_left` and `was_triggered`. The pieces may have any sizes, and any call may come between
-  them except `begin_save`, which starts the save over.
+  them except `begin_save`, which starts the save over, and `give_up_save`.
+- `give_up_save` returns true exactly when a save is under way, and then leaves no bytes to take.
+  Otherwise it changes nothing. It never changes the records, counts or phase, so a new save gives
+  the whole log, and a frozen recorder can then be rearmed and record the next stop.
+- The pieces that were taken from a save that's given up, joined together, never open as a log.
 - Bytes open exactly when they're a possible log in that format, and any others are refused for the
   reason given above. A log that's been cut short or has one byte changed never opens.
 
@@ -227,6 +237,8 @@ Work, memory and panics (no limit on time is proved):
   sizes, each within 32 KiB of where the next record will go.
 - `save_piece` never repeats that search, and visits at most one record for every 4 bytes of its
   buffer, and two more. Opening visits at most one record for every 2 bytes given.
+- `give_up_save` does no more than a fixed amount of work, whatever the size of the ring or the log.
+  That's by Stet's own count of steps.
 - Of the calls above, only `new` and `bytes()` allocate, apart from any copy that's made to pass
   `open` its bytes.
 - Every call ends, and so does each step through the records. None panics, unless `new` is given a
@@ -242,7 +254,8 @@ own CRC-32 keeps its claims.
 
 - Where `parts()` divides a record, and that the second part is empty unless the end of the ring
   cuts it. So it's only tested that a rearmed recorder divides its records where a new one would.
-- That rearming a ring of 256 MiB takes under a millisecond, as the quickest of five tries.
+- That rearming a ring of 256 MiB takes under a millisecond, with or without giving up a save first,
+  as the quickest of five tries.
 - The demo's ride, its record format, its printed log and its `save` and `show`.
 
 The tests also try the proved rules on running code. They compare the recorder with a plain list,
