@@ -35,8 +35,8 @@ trigger and the share apply to each recording by itself, from its start.
 16. Opening never panics, and refuses any log that's been cut short or has one byte changed.
 17. Opening takes time and memory in proportion to the bytes given, whatever numbers they state.
 18. The package touches no files, and the demo never replaces one.
-19. Rearming returns true just when the recorder is frozen, by itself or by hand, with no save under
-    way. Otherwise it changes nothing, so a stray call can't cost the recording of a stop.
+19. Rearming is refused only while recording or saving, and then changes nothing. Otherwise it
+    returns true and discards the recording, whether or not that was read or saved.
 20. A rearmed recorder answers every later call just as a new one of the same capacity and share
     would, however many times it's been rearmed.
 21. No record from before a rearm is ever read back or counted as part of the new recording.

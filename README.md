@@ -42,7 +42,7 @@ saved log.
 | `append(bytes)` | Copies a record in, pushing out the oldest as needed. Returns `:stored`, `:too_large` (over `max_record_size()`, or too long for the share as below) or `:too_late` (the ring is frozen). |
 | `trigger()` | Starts the run-on. Only a recording's first trigger counts, and any other returns false. |
 | `freeze()` | Freezes the ring now. |
-| `rearm()` | Ends a frozen recording, and begins another in the same ring. Returns false, and changes nothing, if the ring isn't frozen or a save is under way. |
+| `rearm()` | Discards a frozen recording, whether or not it was read or saved, and begins another in the same ring. Returns false, and changes nothing, if the ring isn't frozen or a save is under way. |
 | `records()` | Iterates over what's held, oldest first. A record has `size()`, `is_after_trigger`, `bytes()` for a copy, and `parts()` for two slices of the ring itself. |
 | `counts()` | Returns `offered`, `held`, `overwritten` and `refused`. |
 | `was_triggered` | A field that's true once a call of `trigger` has returned true in this recording, and can be read in any phase at no cost. It tells an emergency stop from a ring that was only frozen by hand, even if nothing was stored afterwards. |
@@ -91,7 +91,7 @@ them, and needs no other memory.
 ## Rearming
 
 When the ride reopens, rearm the recorder that you have. That allocates nothing, and fits in one turn
-of the control loop. It ends the old recording, so read or save that first:
+of the control loop. It discards the old recording, so read or save that first:
 
 ```stet
 if recorder.rearm() {
@@ -103,11 +103,15 @@ The recorder is then like a new one of the same capacity and share. It's `:armed
 records, its four counts are 0, `was_triggered` is false and the whole share is unused. You can do
 this any number of times. The old bytes aren't wiped from memory, but no call gives them back.
 
-So that a stray call can't cost the recording of a stop, `rearm` returns false and changes nothing:
+`rearm` is refused only while recording or saving. It returns false and changes nothing:
 
 - while the recorder is `:armed` or `:triggered`;
 - while a save is under way, since the rest of its log is still in the ring. Try again once
   `save_remaining()` is 0, or call `give_up_save()` first.
+
+**Otherwise it discards the recording, whether or not that was read or saved.** A program may read a
+stop without saving it, so the recorder can't tell whether you're done with one. A `rearm` between
+the freeze and `begin_save`, or after giving up a save, returns true, and the records are gone.
 
 ## The format of a log
 

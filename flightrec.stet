@@ -321,8 +321,8 @@ pub fn Recorder.freeze(edit self) {
   @phase = :frozen
 }
 
-// Ends a frozen recording, and begins another in the same ring. Returns false, and changes nothing,
-// if the recorder isn't frozen or a save is under way.
+// Discards a frozen recording, whether or not it was read or saved, and begins another in the same
+// ring. Returns false, and changes nothing, if the recorder isn't frozen or a save is under way.
 pub fn Recorder.rearm(edit self) -> Bool {
   claim never allocates
   claim never panics

@@ -20,6 +20,13 @@ test "only a frozen recorder is rearmed, and it's then like a new one" {
   expect not recorder.rearm()
 }
 
+test "rearming discards a stop that was never read or saved" {
+  var recorder = Recorder.new(24, percent_after: 50)
+  expect recorder.append("aaaa") == :stored and recorder.trigger()
+  expect recorder.append("STOP") == :stored and recorder.append("x") == :too_late
+  expect recorder.rearm() and recorder.phase == :armed and held(recorder) == []
+}
+
 test "a rearmed recorder records a second stop, with nothing of the first" {
   var recorder = stopped()
   expect recorder.rearm()
