@@ -15,6 +15,18 @@ fn failure(reason: Str) -> CommandResult {
   CommandResult { exit_code: 1, stderr: "demo: {reason}\n" }
 }
 
+const stop_line = "------------------- EMERGENCY STOP -------------------"
+
+// Freezes and saves the recorder, and checks what `show` prints of its log.
+fn expect_shown(edit recorder: Recorder, lines: [Str]) {
+  recorder.freeze()
+  log = save_whole(edit recorder)
+  with_demo(() => {
+    write_file("shown.rcfr", log)
+    expect output_of("show shown.rcfr").lines() == lines
+  })
+}
+
 test "the log shows the bearing fail, the fault report and the train come to rest" with scenarios {
   with_demo(() => {
     lines = output_of("").lines()
@@ -60,7 +72,7 @@ test "a log whose records aren't the ride's is shown" with scenarios {
     expect output_of("show other.rcfr").lines() == [
       `unknown record: "bbbb"`,
       `unknown record: "cc"`,
-      "------------------- EMERGENCY STOP -------------------",
+      stop_line,
       `unknown record: "STOP"`,
       "",
       "5 records offered: 3 held, 1 overwritten, 1 refused",
@@ -73,23 +85,60 @@ test "a record that's nearly the ride's, or isn't printable, gets one line" with
   for text in ["", "M", "Wheel", "Wheels are fine", "M0000a\nb"] { _ = recorder.append(text) }
   _ = recorder.append([0x1b, 'c'])
   _ = recorder.append([0xff])
-  recorder.freeze()
-  log = save_whole(edit recorder)
+  expect_shown(edit recorder, [
+    `unknown record: ""`,
+    `unknown record: "M"`,
+    `unknown record: "Wheel"`,
+    `unknown record: "Wheels are fine"`,
+    "unknown record, in hex: 4d30303030610a62",
+    "unknown record, in hex: 1b63",
+    "unknown record, in hex: ff",
+    "",
+    "7 records offered: 7 held, 0 overwritten, 0 refused",
+  ])
+}
 
-  with_demo(() => {
-    write_file("odd.rcfr", log)
-    expect output_of("show odd.rcfr").lines() == [
-      `unknown record: ""`,
-      `unknown record: "M"`,
-      `unknown record: "Wheel"`,
-      `unknown record: "Wheels are fine"`,
-      "unknown record, in hex: 4d30303030610a62",
-      "unknown record, in hex: 1b63",
-      "unknown record, in hex: ff",
-      "",
-      "7 records offered: 7 held, 0 overwritten, 0 refused",
-    ]
-  })
+test "a stop that has no records after it is marked after the last one" with scenarios {
+  var recorder = Recorder.new(100, percent_after: 40)
+  expect recorder.append("gates open") == :stored and recorder.trigger()
+  expect_shown(edit recorder, [
+    `unknown record: "gates open"`,
+    stop_line,
+    "",
+    "1 records offered: 1 held, 0 overwritten, 0 refused",
+  ])
+}
+
+test "a ring that was only frozen by hand shows no stop" with scenarios {
+  var recorder = Recorder.new(100, percent_after: 40)
+  expect recorder.append("gates open") == :stored
+  expect_shown(edit recorder, [
+    `unknown record: "gates open"`,
+    "",
+    "1 records offered: 1 held, 0 overwritten, 0 refused",
+  ])
+}
+
+test "a stop is marked in a log that has no records" with scenarios {
+  var recorder = Recorder.new(100, percent_after: 40)
+  expect recorder.trigger()
+  expect_shown(edit recorder, [
+    stop_line,
+    "",
+    "0 records offered: 0 held, 0 overwritten, 0 refused",
+  ])
+}
+
+test "a stop is marked when its only report was too large" with scenarios {
+  var recorder = Recorder.new(65_536, percent_after: 5)
+  expect recorder.append("gates open") == :stored and recorder.trigger()
+  expect recorder.append("!".repeat(4000)) == :too_large
+  expect_shown(edit recorder, [
+    `unknown record: "gates open"`,
+    stop_line,
+    "",
+    "2 records offered: 1 held, 0 overwritten, 1 refused",
+  ])
 }
 
 test "each failure gives one line on standard error, and nothing else" with scenarios {
