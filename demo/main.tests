@@ -1,3 +1,4 @@
+import flightrec { Percent }
 import server/scenarios {
   CommandResult, check_all_or_nothing, check_concurrent, read_file_bytes, run_command, write_file,
 }
@@ -139,6 +140,33 @@ test "a stop is marked when its only report was too large" with scenarios {
     "",
     "2 records offered: 1 held, 0 overwritten, 1 refused",
   ])
+}
+
+type SmallCapacity = Int where 4 <= it <= 100
+type Step = append(List<u8>) | trigger | freeze | rearm
+
+test "any log shows one stop between its two sides if it was triggered, and otherwise none" (
+  capacity: SmallCapacity,
+  percent_after: Percent,
+  steps: List<Step>,
+) with scenarios {
+  var recorder = Recorder.new(capacity, percent_after), has_stopped = false
+  for step in steps {
+    match step {
+      :append(record) => _ = recorder.append(record)
+      :trigger => if recorder.trigger() { has_stopped = true }
+      :freeze => recorder.freeze()
+      :rearm => if recorder.rearm() { has_stopped = false }
+    }
+  }
+
+  var lines = recorder.records().map(record => telemetry.describe(record.bytes()))
+  lead_up = recorder.records().filter(record => not record.is_after_trigger).size
+  if has_stopped { lines.insert(lead_up, stop_line) }
+
+  Counts { offered, held, overwritten, refused } = recorder.counts()
+  counts = "{offered} records offered: {held} held, {overwritten} overwritten, {refused} refused"
+  expect_shown(edit recorder, lines.map(line => line[..]) + ["", counts])
 }
 
 test "each failure gives one line on standard error, and nothing else" with scenarios {
