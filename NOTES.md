@@ -46,6 +46,7 @@ trigger and the share apply to each recording by itself, from its start.
 24. Giving up a save never changes the records, counts or phase, and the pieces already taken from it
     never open as a log.
 25. Giving up allocates nothing, and its time doesn't depend on the size of the ring or the log.
+26. The demo's `show` marks a stop exactly once in a log that was triggered, and never in another.
 
 ## Other rules
 

@@ -32,7 +32,8 @@ demo/ records a simulated ride until a wheel bearing seizes, and prints the log:
     stet build demo/main.stet -o tmp/demo && tmp/demo
 
 `tmp/demo save FILE` writes that log to a new file instead, and `tmp/demo show FILE` prints any
-saved log.
+saved log. If the log was triggered, an EMERGENCY STOP line comes before the first record from after
+the trigger, or after all the records if there's none.
 
 ## Calls
 

@@ -13,6 +13,8 @@ const percent_after = 55
 const fault_report = "FAULT: a wheel is over 20% slower than the others, so its bearing may have "
   + "seized. Brakes on, lift stopped, station gates locked."
 
+const stop_line = "------------------- EMERGENCY STOP -------------------"
+
 fn is_wheel_dragging(speeds: Speeds) -> Bool {
   speeds.any(slow => speeds.any(fast => Int(slow) * 100 < Int(fast) * 80))
 }
@@ -39,17 +41,22 @@ fn run_ride() -> Recorder {
   recorder
 }
 
-fn print_log<Records: Iterator of Record>(take records: Records, counts: Counts) {
-  var has_marked_trigger = false
+fn print_log<Records: Iterator of Record>(
+  take records: Records,
+  counts: Counts,
+  was_triggered: Bool,
+) {
+  var is_stop_unmarked = was_triggered
   for record in take records {
-    if record.is_after_trigger and not has_marked_trigger {
-      Console.print("------------------- EMERGENCY STOP -------------------")
-      has_marked_trigger = true
+    if is_stop_unmarked and record.is_after_trigger {
+      Console.print(stop_line)
+      is_stop_unmarked = false
     }
 
     Console.print(telemetry.describe(record.bytes()))
   }
 
+  if is_stop_unmarked { Console.print(stop_line) }
   Console.print(
     "\n{counts.offered} records offered: {counts.held} held, {counts.overwritten} overwritten, "
       + "{counts.refused} refused"
@@ -58,7 +65,7 @@ fn print_log<Records: Iterator of Record>(take records: Records, counts: Counts)
 
 fn print_ride() {
   recorder = run_ride()
-  print_log(recorder.records(), recorder.counts())
+  print_log(recorder.records(), recorder.counts(), recorder.was_triggered)
 }
 
 // A real control program would take one piece on each turn of its loop. The file is written in one
@@ -78,7 +85,7 @@ fn save_ride(file: Path) {
 
 fn show(file: Path) {
   log = SavedLog.open(io.read(file))
-  print_log(log.records(), log.counts())
+  print_log(log.records(), log.counts(), log.was_triggered)
 }
 
 fn main() -> u8 {

@@ -16,7 +16,7 @@ fn failure(reason: Str) -> CommandResult {
   CommandResult { exit_code: 1, stderr: "demo: {reason}\n" }
 }
 
-const stop_line = "------------------- EMERGENCY STOP -------------------"
+const emergency_stop = "------------------- EMERGENCY STOP -------------------"
 
 // Freezes and saves the recorder, and checks what `show` prints of its log.
 fn expect_shown(edit recorder: Recorder, lines: [Str]) {
@@ -73,7 +73,7 @@ test "a log whose records aren't the ride's is shown" with scenarios {
     expect output_of("show other.rcfr").lines() == [
       `unknown record: "bbbb"`,
       `unknown record: "cc"`,
-      stop_line,
+      emergency_stop,
       `unknown record: "STOP"`,
       "",
       "5 records offered: 3 held, 1 overwritten, 1 refused",
@@ -104,7 +104,7 @@ test "a stop that has no records after it is marked after the last one" with sce
   expect recorder.append("gates open") == :stored and recorder.trigger()
   expect_shown(edit recorder, [
     `unknown record: "gates open"`,
-    stop_line,
+    emergency_stop,
     "",
     "1 records offered: 1 held, 0 overwritten, 0 refused",
   ])
@@ -124,7 +124,7 @@ test "a stop is marked in a log that has no records" with scenarios {
   var recorder = Recorder.new(100, percent_after: 40)
   expect recorder.trigger()
   expect_shown(edit recorder, [
-    stop_line,
+    emergency_stop,
     "",
     "0 records offered: 0 held, 0 overwritten, 0 refused",
   ])
@@ -136,7 +136,7 @@ test "a stop is marked when its only report was too large" with scenarios {
   expect recorder.append("!".repeat(4000)) == :too_large
   expect_shown(edit recorder, [
     `unknown record: "gates open"`,
-    stop_line,
+    emergency_stop,
     "",
     "2 records offered: 1 held, 0 overwritten, 1 refused",
   ])
@@ -162,7 +162,7 @@ test "any log shows one stop between its two sides if it was triggered, and othe
 
   var lines = recorder.records().map(record => telemetry.describe(record.bytes()))
   lead_up = recorder.records().filter(record => not record.is_after_trigger).size
-  if has_stopped { lines.insert(lead_up, stop_line) }
+  if has_stopped { lines.insert(lead_up, emergency_stop) }
 
   Counts { offered, held, overwritten, refused } = recorder.counts()
   counts = "{offered} records offered: {held} held, {overwritten} overwritten, {refused} refused"
