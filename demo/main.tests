@@ -2,7 +2,7 @@ import flightrec { Percent }
 import server/scenarios {
   CommandResult, check_all_or_nothing, check_concurrent, read_file_bytes, run_command, write_file,
 }
-import /tests/logs { save_whole, stop_log }
+import /tests/logs { from_hex, save_whole, stop_log }
 
 fn with_demo(scene: fn()) { scenarios.run(main, autostart: false, scene) }
 
@@ -96,6 +96,25 @@ test "a record that's nearly the ride's, or isn't printable, gets one line" with
     "unknown record, in hex: ff",
     "",
     "7 records offered: 7 held, 0 overwritten, 0 refused",
+  ])
+}
+
+test "plain text is shown whole, even where it has the shape of a ride's record" with scenarios {
+  var recorder = Recorder.new(200, percent_after: 50)
+  for text in ["Wheel 3 stuck", "Main brake failed"] { _ = recorder.append(text) }
+  _ = recorder.trigger()
+  for text in ["MAYDAY", "Motör heiß"] { _ = recorder.append(text) }
+  for hex in ["4d 32 23 00 00 6c 6f 6f 70", "00 ff"] { _ = recorder.append(from_hex(hex)) }
+  expect_shown(edit recorder, [
+    `unknown record: "Wheel 3 stuck"`,
+    `unknown record: "Main brake failed"`,
+    emergency_stop,
+    `unknown record: "MAYDAY"`,
+    `unknown record: "Motör heiß"`,
+    "901.0 s  loop",
+    "unknown record, in hex: 00ff",
+    "",
+    "6 records offered: 6 held, 0 overwritten, 0 refused",
   ])
 }
 
