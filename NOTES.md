@@ -47,6 +47,8 @@ trigger and the share apply to each recording by itself, from its start.
     never open as a log.
 25. Giving up allocates nothing, and its time doesn't depend on the size of the ring or the log.
 26. The demo's `show` marks a stop exactly once in a log that was triggered, and never in another.
+27. `show` never shows printable text as a reading. A record that's printable from its first byte to
+    its last is always shown whole, as an unknown record's text.
 
 ## Other rules
 
@@ -60,7 +62,7 @@ trigger and the share apply to each recording by itself, from its start.
   short piece leaves the rest of the buffer as it was.
 - A log opens unless README.md calls it impossible, even if no recorder would have written it, such
   as one that has overwritten records and holds none.
-- The demo's `show` gives each record one line. One that isn't the ride's is shown whole, as text if
-  it's all printable and otherwise in hex. The ride's records are known only by their shape, so
-  another program's record that has the same shape is shown as the ride's.
+- The demo's `show` gives each record one line. Printable text is UTF-8 with no control characters
+  (such as tabs and line endings), line or paragraph separators, or marks that change its direction.
+- Rule 27 goes for the ride's own records too, but none is all printable in a ride's first 621 days.
 - The demo exits with 2 for wrong arguments, and with 1 for any other failure.

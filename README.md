@@ -35,6 +35,11 @@ demo/ records a simulated ride until a wheel bearing seizes, and prints the log:
 saved log. If the log was triggered, an EMERGENCY STOP line comes before the first record from after
 the trigger, or after all the records if there's none.
 
+A record that's printable text from its first byte to its last is always shown whole, as an unknown
+record's text. Any other is shown as the ride's if it has the ride's shape, and otherwise in hex.
+That leaves a limit: another program's record that isn't all printable, and has the ride's shape, is
+still shown as the ride's. A tab or a line ending is enough to make a text not printable.
+
 ## Calls
 
 | Call | What it does |

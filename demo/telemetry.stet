@@ -35,7 +35,10 @@ pub fn log_message(edit recorder: Recorder, time: u32, text: Str) {
 
 // Returns one line for any bytes, since a saved log may be another program's.
 pub fn describe(record: [u8]) -> Text {
-  describe_wheels(record) else describe_message(record) else describe_unknown(record)
+  // This comes first, since plain text can have the shape of one of the ride's records.
+  if printable(record) is some(text) { return "unknown record: \"{text}\"" }
+
+  describe_wheels(record) else describe_message(record) else describe_in_hex(record)
 }
 
 fn describe_wheels(record: [u8]) -> Text? {
@@ -53,9 +56,7 @@ fn describe_message(record: [u8]) -> Text? {
   "{tenths(record.load_le32(1))} s  {try printable(text)}"
 }
 
-fn describe_unknown(record: [u8]) -> Text {
-  if printable(record) is some(text) { return "unknown record: \"{text}\"" }
-
+fn describe_in_hex(record: [u8]) -> Text {
   // A record may have gigabytes, so don't hold two copies of its hex.
   var line = "unknown record, in hex: "
   for chunk in record.chunks(4096) { line.add(codec.hex(chunk)) }
