@@ -65,4 +65,6 @@ trigger and the share apply to each recording by itself, from its start.
 - The demo's `show` gives each record one line. Printable text is UTF-8 with no control characters
   (such as tabs and line endings), line or paragraph separators, or marks that change its direction.
 - Rule 27 goes for the ride's own records too, but none is all printable in a ride's first 621 days.
-- The demo exits with 2 for wrong arguments, and with 1 for any other failure.
+- The demo exits with 2 for wrong arguments, and with 1 for any other failure, including output that
+  it can't write. It says why on standard error. A reader that closes the pipe early, as `head` does,
+  ends it quietly, by SIGPIPE.

@@ -266,7 +266,9 @@ own CRC-32 keeps its claims.
   cuts it. So it's only tested that a rearmed recorder divides its records where a new one would.
 - That rearming a ring of 256 MiB takes under a millisecond, with or without giving up a save first,
   as the quickest of five tries.
-- The demo's ride, its record format, its printed log and its `save` and `show`.
+- The demo's ride, its record format, its printed log, its `save` and `show`, and its exit codes. That
+  includes that `show` marks a stop exactly when there was one, and never shows printable text as a
+  reading.
 
 The tests also try the proved rules on running code. They compare the recorder with a plain list,
 try every position of the wrap in small rings, and read back every size up to 100,000 bytes and some

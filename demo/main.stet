@@ -13,7 +13,7 @@ const percent_after = 55
 const fault_report = "FAULT: a wheel is over 20% slower than the others, so its bearing may have "
   + "seized. Brakes on, lift stopped, station gates locked."
 
-const stop_line = "------------------- EMERGENCY STOP -------------------"
+const stop_line = "------------------- EMERGENCY STOP -------------------\n"
 
 fn is_wheel_dragging(speeds: Speeds) -> Bool {
   speeds.any(slow => speeds.any(fast => Int(slow) * 100 < Int(fast) * 80))
@@ -41,31 +41,36 @@ fn run_ride() -> Recorder {
   recorder
 }
 
-fn print_log<Records: Iterator of Record>(
+// `add` comes from `io.with_stdout`, which unlike `Console.print` fails if output is lost.
+fn write_log<Records: Iterator of Record>(
   take records: Records,
   counts: Counts,
   was_triggered: Bool,
+  add: fn([u8]) fails io.Error,
 ) {
   var is_stop_unmarked = was_triggered
   for record in take records {
     if is_stop_unmarked and record.is_after_trigger {
-      Console.print(stop_line)
+      add(stop_line)
       is_stop_unmarked = false
     }
 
-    Console.print(telemetry.describe(record.bytes()))
+    add(telemetry.describe(record.bytes()))
+    add("\n")
   }
 
-  if is_stop_unmarked { Console.print(stop_line) }
-  Console.print(
+  if is_stop_unmarked { add(stop_line) }
+  add(
     "\n{counts.offered} records offered: {counts.held} held, {counts.overwritten} overwritten, "
-      + "{counts.refused} refused"
+      + "{counts.refused} refused\n"
   )
 }
 
 fn print_ride() {
   recorder = run_ride()
-  print_log(recorder.records(), recorder.counts(), recorder.was_triggered)
+  io.with_stdout(
+    add => write_log(recorder.records(), recorder.counts(), recorder.was_triggered, add)
+  )
 }
 
 // A real control program would take one piece on each turn of its loop. The file is written in one
@@ -85,7 +90,7 @@ fn save_ride(file: Path) {
 
 fn show(file: Path) {
   log = SavedLog.open(io.read(file))
-  print_log(log.records(), log.counts(), log.was_triggered)
+  io.with_stdout(add => write_log(log.records(), log.counts(), log.was_triggered, add))
 }
 
 fn main() -> u8 {
