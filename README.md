@@ -247,8 +247,7 @@ Work, memory and panics (no limit on time is proved):
   sizes, each within 32 KiB of where the next record will go.
 - `save_piece` never repeats that search, and visits at most one record for every 4 bytes of its
   buffer, and two more. Opening visits at most one record for every 2 bytes given.
-- `give_up_save` does no more than a fixed amount of work, whatever the size of the ring or the log.
-  That's by Stet's own count of steps.
+- `give_up_save` doesn't walk the records, or write out the rest of the log.
 - Of the calls above, only `new` and `bytes()` allocate, apart from any copy that's made to pass
   `open` its bytes.
 - Every call ends, and so does each step through the records. None panics, unless `new` is given a
@@ -266,9 +265,9 @@ own CRC-32 keeps its claims.
   cuts it. So it's only tested that a rearmed recorder divides its records where a new one would.
 - That rearming a ring of 256 MiB takes under a millisecond, with or without giving up a save first,
   as the quickest of five tries.
-- The demo's ride, its record format, its printed log, its `save` and `show`, and its exit codes. That
-  includes that `show` marks a stop exactly when there was one, and never shows printable text as a
-  reading.
+- The demo's ride, its record format, its printed log, its `save` and `show`, and its exit codes.
+  So it's only tested that `show` marks a stop exactly when there was one, and never shows printable
+  text as a reading.
 
 The tests also try the proved rules on running code. They compare the recorder with a plain list,
 try every position of the wrap in small rings, and read back every size up to 100,000 bytes and some

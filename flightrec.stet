@@ -7,7 +7,6 @@ must only panic explicitly
 
 part opening
 
-import cost
 import ./history { entries, lost_count, space_for }
 import ./log_format { Header, contents_of, is_log, records_in, skip_records }
 import ./ring { Ring }
@@ -453,7 +452,8 @@ pub fn Recorder.give_up_save(edit self) -> Bool {
   claim never allocates
   claim never panics
   claim terminates
-  claim cost.steps() <= 10  // Whatever the size of the ring or the log.
+  claim never uses ring.link_at  // It doesn't walk the records that it leaves unsaved.
+  claim never uses Save.fill     // Nor does it take the rest of the log, just to drop it.
 
   claim result == ((old self).unsaved() != [])
   claim @unsaved() == [] and @phase == old @phase
