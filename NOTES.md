@@ -41,10 +41,10 @@ trigger and the share apply to each recording by itself, from its start.
     would, however many times it's been rearmed.
 21. No record from before a rearm is ever read back or counted as part of the new recording.
 22. Rearming allocates nothing, and takes under a millisecond for a ring of 256 MiB.
-23. Giving up returns true just when a save is under way, and ends that save, so the program can then
-    save again or rearm. Otherwise it changes nothing.
-24. Giving up a save never changes the records, counts or phase, and the pieces already taken from it
-    never open as a log.
+23. Giving up returns true just when a save is under way, and ends that save, so the program can
+    then save again or rearm. Otherwise it changes nothing.
+24. Giving up a save never changes the records, counts or phase, and the pieces already taken from
+    it never open as a log.
 25. Giving up allocates nothing, and its time doesn't depend on the size of the ring or the log.
 26. The demo's `show` marks a stop exactly once in a log that was triggered, and never in another.
 27. `show` never shows printable text as a reading. A record that's printable from its first byte to
@@ -66,5 +66,5 @@ trigger and the share apply to each recording by itself, from its start.
   (such as tabs and line endings), line or paragraph separators, or marks that change its direction.
 - Rule 27 goes for the ride's own records too, but none is all printable in a ride's first 621 days.
 - The demo exits with 2 for wrong arguments, and with 1 for any other failure, including output that
-  it can't write. It says why on standard error. A reader that closes the pipe early, as `head` does,
-  ends it quietly, by SIGPIPE.
+  it can't write. It says why on standard error. A reader that closes the pipe early, as `head`
+  does, ends it quietly, by SIGPIPE.
