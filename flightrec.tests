@@ -10,6 +10,13 @@ test "a new recorder holds nothing" {
   expect recorder.counts() == Counts { offered: 0, held: 0, overwritten: 0, refused: 0 }
 }
 
+test "a capacity is from 4 bytes to 4 GiB, and a percentage from 0 to 100" {
+  expect Capacity.of(3) is none and Capacity.of((1 << 32) + 1) is none
+  expect Capacity.of(4) == 4 and Capacity.of(1 << 32) == 1 << 32
+  expect Percent.of(-1) is none and Percent.of(101) is none
+  expect Percent.of(0) == 0 and Percent.of(100) == 100
+}
+
 test "the oldest records are overwritten, and counted" {
   var recorder = Recorder.new(20, percent_after: 50)
   expect recorder.offer(["one", "two", "three", "four"]).all(outcome => outcome is :stored)
@@ -59,6 +66,21 @@ test "with no share, a trigger freezes the ring at once" {
   _ = recorder.append("loop")
   expect recorder.trigger() and recorder.phase == :frozen
   expect recorder.texts() == ["loop"]
+}
+
+test "a share of 3 bytes is spent as soon as the trigger comes" {
+  var recorder = Recorder.new(10, percent_after: 39)
+  expect recorder.share == 3 and recorder.append("abcdef") == :stored
+  expect recorder.trigger() and recorder.phase == :frozen
+  expect recorder.append("") == :too_late and recorder.texts() == ["abcdef"]
+}
+
+test "a share of 4 bytes takes one empty record, even at the cost of the lead-up" {
+  var recorder = Recorder.new(10, percent_after: 40)
+  expect recorder.share == 4 and recorder.append("abcdef") == :stored
+  expect recorder.trigger() and recorder.phase == :triggered
+  expect recorder.append("") == :stored and recorder.phase == :frozen and recorder.texts() == [""]
+  expect recorder.counts() == Counts { offered: 2, held: 1, overwritten: 1, refused: 0 }
 }
 
 test "a record that overruns a half-used share freezes the ring, and no shorter one follows it" {

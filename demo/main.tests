@@ -59,6 +59,14 @@ test "a saved log is shown as the ride's own is, and is never replaced" with sce
   })
 }
 
+test "the ride's log has known bytes" with scenarios {
+  with_demo(() => {
+    expect output_of("save ride.log") == ""
+    saved = read_file_bytes("ride.log") else panic("there's no file")
+    expect saved.size == 821 and saved.ends_with(from_hex("83 cb 8e d9"))
+  })
+}
+
 test "whatever fails during a save, the file is whole or isn't there" with scenarios {
   with_demo(() => check_all_or_nothing("save stop.rcfr"))
 }
@@ -115,6 +123,36 @@ test "plain text is shown whole, even where it has the shape of a ride's record"
     "unknown record, in hex: 00ff",
     "",
     "6 records offered: 6 held, 0 overwritten, 0 refused",
+  ])
+}
+
+test "a tab, a line separator or a change of direction makes a text unprintable" with scenarios {
+  var recorder = Recorder.new(200, percent_after: 0)
+  for text in ["Main\tbrake failed", "Main brake\tfailed", "a\u{2028}b", "a\u{202e}b"] {
+    _ = recorder.append(text)
+  }
+
+  expect_shown(edit recorder, [
+    "15823088.1 s  brake failed",
+    "unknown record, in hex: 4d61696e206272616b65096661696c6564",
+    "unknown record, in hex: 61e280a862",
+    "unknown record, in hex: 61e280ae62",
+    "",
+    "4 records offered: 4 held, 0 overwritten, 0 refused",
+  ])
+}
+
+test "a ride's message has at most 250 bytes of text" with scenarios {
+  var recorder = Recorder.new(1000, percent_after: 0)
+  for size in [250, 251] {
+    _ = recorder.append(concat([from_hex("4d 0a 00 00 00"), "a".repeat(size)]))
+  }
+
+  expect_shown(edit recorder, [
+    "1.0 s  " + "a".repeat(250),
+    "unknown record, in hex: 4d0a000000" + "61".repeat(251),
+    "",
+    "2 records offered: 2 held, 0 overwritten, 0 refused",
   ])
 }
 

@@ -44,3 +44,27 @@ test "a save can be given up anywhere before its last byte, and what was taken d
   expect SavedLog.open(start) fails _
   expect save_whole(edit recorder) == stop_log()
 }
+
+test "records that are refused during a save that's given up are counted in the next" {
+  var recorder = stopped()
+  expect recorder.begin_save() and take_piece(edit recorder, 16).size == 16
+  expect recorder.append("y") == :too_late and recorder.append("!".repeat(21)) == :too_large
+  expect recorder.save_remaining() == 64 and recorder.give_up_save()
+
+  log = save_whole(edit recorder)
+  expect log.size == 80 and log.ends_with(from_hex("e5 8c 66 3b"))
+  expect SavedLog.open(log).counts() == Counts { offered: 7, held: 3, overwritten: 1, refused: 3 }
+}
+
+test "a copy of a recorder finishes its save, whatever becomes of the original" {
+  var original = stopped()
+  expect original.begin_save()
+  start = take_piece(edit original, 16)
+  var duplicate = copy original
+  expect original.give_up_save() and original.rearm()
+  expect original.append("!".repeat(20)) == :stored
+
+  expect not duplicate.rearm() and duplicate.save_remaining() == 64
+  log = start + take_piece(edit duplicate, 100)
+  expect log == stop_log() and log.size == 80 and log.ends_with(from_hex("f5 4a a7 43"))
+}

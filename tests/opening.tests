@@ -1,6 +1,6 @@
 import crc
 import flightrec { BadLog, Counts, Recorder, SavedLog }
-import ./logs { save_whole, stop_log }
+import ./logs { from_hex, save_whole, stop_log }
 
 fn lines_of(log: SavedLog) -> List<(Text, Bool)> {
   log.records().map(record => (record.bytes().utf8_lossy(), record.is_after_trigger))
@@ -33,6 +33,19 @@ test "a log remembers a trigger that no record follows" {
   expect recorder.append("") == :stored and recorder.trigger()
   log = SavedLog.open(save_whole(edit recorder))
   expect lines_of(log) == [("", false)] and log.was_triggered
+}
+
+test "a log that was frozen by hand after a skipped report has the rest of its share left" {
+  var recorder = Recorder.new(100, percent_after: 40)
+  expect recorder.append("loop") == :stored and recorder.trigger()
+  expect recorder.append("skid") == :stored and recorder.append("!".repeat(29)) == :too_large
+  recorder.freeze()
+  bytes = save_whole(edit recorder)
+  expect bytes.size == 74 and bytes.ends_with(from_hex("4e 03 ad 9d"))
+
+  log = SavedLog.open(bytes)
+  expect log.was_triggered and log.share == 40 and log.share_left == 32
+  expect log.counts() == Counts { offered: 3, held: 2, overwritten: 0, refused: 1 }
 }
 
 test "a log that's cut short or added to is refused" {
