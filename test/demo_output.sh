@@ -10,7 +10,7 @@ fi
 work=$(mktemp -d)
 trap 'rm -rf "$work"' EXIT
 stet build demo/main.stet -o "$work/demo"
-stet build tests/full_log.stet --dev -o "$work/full_log"
+stet build test_support/full_log.stet --dev -o "$work/full_log"
 cd "$work"
 
 expect() {

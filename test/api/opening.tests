@@ -1,6 +1,6 @@
 import crc
 import flightrec { BadLog, Counts, Recorder, SavedLog }
-import ./logs { from_hex, save_whole, stop_log }
+import /test_support/logs { from_hex, save_whole, stop_log }
 
 fn lines_of(log: SavedLog) -> List<(Text, Bool)> {
   log.records().map(record => (record.bytes().utf8_lossy(), record.is_after_trigger))

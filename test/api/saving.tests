@@ -1,5 +1,5 @@
 import flightrec { Counts, Recorder }
-import ./logs { from_hex, save_whole, stop_log, stopped, take_piece }
+import /test_support/logs { from_hex, save_whole, stop_log, stopped, take_piece }
 
 test "only a frozen recorder begins a save" {
   var recorder = Recorder.new(24, percent_after: 50)

@@ -1,5 +1,5 @@
 import flightrec { Counts, Recorder }
-import ./logs { from_hex, held, save_whole, stop_log, stopped, take_piece }
+import /test_support/logs { from_hex, held, save_whole, stop_log, stopped, take_piece }
 
 test "only a frozen recorder is rearmed, and it's then like a new one" {
   var recorder = Recorder.new(24, percent_after: 50)

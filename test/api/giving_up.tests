@@ -1,5 +1,5 @@
 import flightrec { Counts, SavedLog }
-import ./logs { from_hex, held, save_whole, stop_log, stopped, take_piece }
+import /test_support/logs { from_hex, held, save_whole, stop_log, stopped, take_piece }
 
 test "giving up ends a save, and leaves the stop to be saved again" {
   var recorder = stopped()
