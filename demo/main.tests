@@ -2,7 +2,8 @@ import flightrec { Percent }
 import server/scenarios {
   CommandResult, check_all_or_nothing, check_concurrent, read_file_bytes, run_command, write_file,
 }
-import /test_support/logs { from_hex, save_whole, stop_log }
+import /test_support/helpers { save_whole }
+import /test_support/samples { from_hex, stop_log }
 
 fn with_demo(scene: fn()) { scenarios.run(main, autostart: false, scene) }
 

@@ -1,6 +1,7 @@
 // Fills the largest ring with the largest record, across the ring's end, saves and opens its log,
 // gives up another save and rearms it. It needs 12 GiB of memory, so it's kept out of test/.
 import flightrec { Counts, Recorder, SavedLog }
+import /test_support/helpers { check_counts, save_whole }
 
 // The largest record is skipped while over half of the share is unused, and too late at just half.
 fn check_overrun(largest: [u8]) {
@@ -13,13 +14,8 @@ fn check_overrun(largest: [u8]) {
 }
 
 fn save_and_open(edit recorder: Recorder) -> SavedLog {
-  if not recorder.begin_save() { panic("the save didn't begin") }
-  if recorder.save_remaining() != (1 << 32) + 58 { panic("the largest log has another size") }
-
-  var bytes = List.filled(recorder.save_remaining(), u8(0))
-  for at in 0..bytes.size by 4096 {
-    _ = recorder.save_piece(edit bytes[at..min(at + 4096, bytes.size)])
-  }
+  bytes = save_whole(edit recorder)
+  if bytes.size != (1 << 32) + 58 { panic("the largest log has another size") }
 
   SavedLog.open(bytes)
 }
@@ -30,7 +26,7 @@ fn check_most_records() {
   recorder.freeze()
 
   log = save_and_open(edit recorder)
-  if log.counts() != recorder.counts() { panic("{log.counts()} should be {recorder.counts()}") }
+  check_counts(log.counts(), recorder.counts())
   if log.records().count() != 1 << 30 { panic("the log has lost a record") }
 }
 
@@ -42,8 +38,7 @@ fn check_rearmed(edit recorder: Recorder, largest: [u8]) {
   record = recorder.records().first() else panic("the new record is gone")
   if record.parts().0 != largest { panic("the new record changed") }
 
-  expected = Counts { offered: 1, held: 1, overwritten: 0, refused: 0 }
-  if recorder.counts() != expected { panic("{recorder.counts()} should be {expected}") }
+  check_counts(recorder.counts(), Counts { offered: 1, held: 1, overwritten: 0, refused: 0 })
 }
 
 fn main() {
@@ -67,13 +62,14 @@ fn main() {
   if front != largest[..front.size] or back != largest[front.size..] { panic("the record changed") }
 
   expected = Counts { offered: 3, held: 1, overwritten: 1, refused: 1 }
-  if recorder.counts() != expected { panic("{recorder.counts()} should be {expected}") }
+  check_counts(recorder.counts(), expected)
   Console.print("Read back {front.size.with_commas()} + {back.size} bytes.")
 
   log = save_and_open(edit recorder)
   saved = log.records().first() else panic("the log has no record")
   if saved.parts().0 != largest or not saved.is_after_trigger { panic("the saved record changed") }
-  if log.counts() != expected or log.share_left != 0 { panic("the log's numbers are wrong") }
+  if log.share_left != 0 { panic("the log's share isn't spent") }
+  check_counts(log.counts(), expected)
   Console.print("Saved and opened them.")
 
   if not recorder.begin_save() or not recorder.give_up_save() { panic("no save was given up") }

@@ -2,6 +2,7 @@
 // way and every byte that survives.
 import flightrec { Counts, Recorder }
 import random
+import /test_support/helpers { check_counts }
 
 const capacity = 4 << 20
 const percent_after = 25
@@ -58,9 +59,9 @@ fn Traffic.oldest_held(self, end: Size) -> Int {
   first
 }
 
-fn check_counts(recorder: Recorder, offered: Int, first: Int, end: Int) {
-  expected = Counts { offered, held: end - first, overwritten: first, refused: offered - end }
-  if recorder.counts() != expected { panic("{recorder.counts()} should be {expected}") }
+// The counts once `offered` records have been offered, of which first..end are held.
+fn counts_for(offered: Int, first: Int, end: Int) -> Counts {
+  Counts { offered, held: end - first, overwritten: first, refused: offered - end }
 }
 
 fn check(recorder: Recorder, traffic: Traffic) {
@@ -74,7 +75,7 @@ fn check(recorder: Recorder, traffic: Traffic) {
 
   if number != end { panic("the records stop at {number}, and not at {end}") }
 
-  check_counts(recorder, before_trigger + after_trigger, first, end)
+  check_counts(recorder.counts(), counts_for(before_trigger + after_trigger, first, end))
 }
 
 fn main() {
@@ -83,7 +84,7 @@ fn main() {
 
   for number in 0..before_trigger {
     if number % between_counts == 0 {
-      check_counts(recorder, number, traffic.oldest_held(number), number)
+      check_counts(recorder.counts(), counts_for(number, traffic.oldest_held(number), number))
     }
 
     _ = recorder.append(traffic.record(number))

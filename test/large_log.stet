@@ -1,35 +1,28 @@
 // Saves a full ring of 4 MiB in pieces while records are still being offered, and opens the log.
 import flightrec { Counts, Recorder, SavedLog }
 import random
-
-fn offer(edit recorder: Recorder, count: Int) {
-  for _ in 0..count { _ = recorder.append(recorder.offered.zero_pad(12)) }
-}
+import /test_support/helpers { check_counts, lines_of, offer_numbered, save_in_turns, save_whole }
 
 fn check_many_records() {
   var recorder = Recorder.new(4 << 20, percent_after: 25)
-  offer(edit recorder, 1_000_000)
+  offer_numbered(edit recorder, 1_000_000, size: 12)
   _ = recorder.trigger()
-  offer(edit recorder, 100_000)
-  if not recorder.begin_save() { panic("the save didn't begin") }
+  offer_numbered(edit recorder, 100_000, size: 12)
 
-  var buffer = [u8(0); 4096], bytes = List<u8>(), sizes = List<Int>()
-  while recorder.save_remaining() > 0 {
-    size = recorder.save_piece(edit buffer)
+  var sizes = List<Int>()
+  bytes = save_in_turns(edit recorder, 4096, (edit saving, size) => {
     sizes.push(size)
-    bytes.extend(buffer[..size])
-    offer(edit recorder, 1)
-  }
+    offer_numbered(edit saving, 1, size: 12)
+  })
 
   if sizes != List.filled(1024, 4096) + [58] { panic("the pieces have the wrong sizes") }
 
   log = SavedLog.open(bytes)
   counts = Counts { offered: 1_100_000, held: 262_144, overwritten: 803_392, refused: 34_464 }
-  if log.counts() != counts { panic("{log.counts()} should be {counts}") }
+  check_counts(log.counts(), counts)
 
-  saved = log.records().map(record => (record.bytes(), record.is_after_trigger))
-  held = recorder.records().map(record => (record.bytes(), record.is_after_trigger))
-  if saved != held { panic("the log's records aren't the recorder's") }
+  saved = lines_of(log.records())
+  if saved != lines_of(recorder.records()) { panic("the log's records aren't the recorder's") }
 
   marks = List.filled(262_144 - 65_536, false) + List.filled(65_536, true)
   if saved.map(record => record.1) != marks { panic("the trigger has moved") }
@@ -39,15 +32,11 @@ fn check_many_records() {
 fn check_byte_by_byte() {
   var recorder = Recorder.new(16 << 20, percent_after: 0), rng = random.new(1)
   record = rng.bytes(recorder.max_record_size())
-  offer(edit recorder, 1000)
+  offer_numbered(edit recorder, 1000, size: 12)
   _ = recorder.append(record)
   recorder.freeze()
-  _ = recorder.begin_save()
 
-  var buffer = [u8(0); 1], bytes = List<u8>()
-  while recorder.save_piece(edit buffer) == 1 { bytes.push(buffer[0]) }
-
-  log = SavedLog.open(bytes)
+  log = SavedLog.open(save_whole(edit recorder, buffer_size: 1))
   if log.records().map(saved => saved.bytes()) != [record] { panic("the long record has changed") }
 }
 

@@ -1,11 +1,7 @@
 // Records a second stop in a ring of 4 MiB, and times giving up a save and rearming in one of
 // 256 MiB.
 import flightrec { Counts, Recorder }
-
-// Each record is its own number in the recording.
-fn offer(edit recorder: Recorder, count: Int, size: Size) {
-  for _ in 0..count { _ = recorder.append(recorder.offered.zero_pad(size)) }
-}
+import /test_support/helpers { check_counts, lines_of, offer_numbered, save_whole }
 
 // Checks that the recorder holds just the records of 20 bytes numbered first..end.
 fn check_held(recorder: Recorder, first: Int, end: Int, after_trigger: Int) {
@@ -20,25 +16,24 @@ fn check_held(recorder: Recorder, first: Int, end: Int, after_trigger: Int) {
 }
 
 fn check_second_stop() {
-  var recorder = Recorder.new(4 << 20, percent_after: 25), buffer = [u8(0); 4096]
-  offer(edit recorder, 1_000_000, size: 12)
+  var recorder = Recorder.new(4 << 20, percent_after: 25)
+  offer_numbered(edit recorder, 1_000_000, size: 12)
   _ = recorder.trigger()
-  offer(edit recorder, 100_000, size: 12)
-  if not recorder.begin_save() { panic("the save didn't begin") }
-  while recorder.save_remaining() > 0 { _ = recorder.save_piece(edit buffer) }
+  offer_numbered(edit recorder, 100_000, size: 12)
+  _ = save_whole(edit recorder)
 
   if not recorder.rearm() { panic("the saved recorder wasn't rearmed") }
   if recorder.begin_save() { panic("a rearmed recorder began a save") }
-  offer(edit recorder, 10, size: 20)
+  offer_numbered(edit recorder, 10, size: 20)
   check_held(recorder, 0, 10, after_trigger: 0)
 
-  offer(edit recorder, 299_990, size: 20)
+  offer_numbered(edit recorder, 299_990, size: 20)
   _ = recorder.trigger()
-  offer(edit recorder, 50_000, size: 20)
+  offer_numbered(edit recorder, 50_000, size: 20)
   if recorder.phase != :frozen or recorder.share_left != 16 { panic("the share wasn't renewed") }
 
   counts = Counts { offered: 350_000, held: 174_762, overwritten: 168_928, refused: 6310 }
-  if recorder.counts() != counts { panic("{recorder.counts()} should be {counts}") }
+  check_counts(recorder.counts(), counts)
   check_held(recorder, 168_928, 168_928 + 174_762, after_trigger: 43_690)
 }
 
@@ -61,8 +56,7 @@ fn fill_and_rearm(edit recorder: Recorder, is_saving: Bool) -> Duration {
   time = Clock.monotonic() - start
 
   _ = recorder.append("a")
-  held = recorder.records().map(record => record.bytes().utf8_lossy())
-  if held != ["a"] { panic("it doesn't hold just the new record") }
+  if lines_of(recorder.records()) != [("a", false)] { panic("it doesn't hold just the new record") }
   time
 }
 

@@ -2,6 +2,7 @@
 // some of 16 MiB or more, which need all four bytes of a link.
 import flightrec { Counts, Recorder, SavedLog }
 import random
+import /test_support/helpers { check_counts, save_whole }
 
 const swept_sizes = 100_000
 const huge_sizes = [0x01_00_00_00, 0x01_02_03_04]
@@ -29,8 +30,7 @@ fn check(recorder: Recorder, expected: [[u8]]) {
   if held != expected.size { panic("{held} records are held, and not {expected.size}") }
 
   offered = recorder.offered
-  counts = Counts { offered, held, overwritten: offered - held, refused: 0 }
-  if recorder.counts() != counts { panic("{recorder.counts()} should be {counts}") }
+  check_counts(recorder.counts(), Counts { offered, held, overwritten: offered - held, refused: 0 })
 }
 
 // Each long record is followed by a spacer, which makes the pair fill the ring but for one byte.
@@ -55,13 +55,10 @@ fn check_huge(huge: [u8], before_end: Size, noise: [u8]) {
   check_saved(edit recorder, [brief, huge, brief])
 }
 
+// The buffer is larger than the log, so that's taken in one piece.
 fn check_saved(edit recorder: Recorder, expected: [[u8]]) {
   recorder.freeze()
-  _ = recorder.begin_save()
-  var bytes = List.filled(recorder.save_remaining(), u8(0))
-  _ = recorder.save_piece(edit bytes)
-
-  log = SavedLog.open(bytes)
+  log = SavedLog.open(save_whole(edit recorder, buffer_size: huge_capacity + 100))
   if log.records().map(record => record.parts().0) != expected { panic("the saved log differs") }
 }
 

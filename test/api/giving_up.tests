@@ -1,5 +1,6 @@
 import flightrec { Counts, SavedLog }
-import /test_support/logs { from_hex, held, save_whole, stop_log, stopped, take_piece }
+import /test_support/helpers { lines_of, save_whole, take_piece }
+import /test_support/samples { from_hex, stop_log, stopped }
 
 test "giving up ends a save, and leaves the stop to be saved again" {
   var recorder = stopped()
@@ -13,7 +14,7 @@ test "giving up ends a save, and leaves the stop to be saved again" {
   expect not recorder.give_up_save()
 
   expect recorder.phase == :frozen
-  expect held(recorder) == [("bbbb", false), ("cc", false), ("STOP", true)]
+  expect lines_of(recorder.records()) == [("bbbb", false), ("cc", false), ("STOP", true)]
   expect recorder.counts() == Counts { offered: 5, held: 3, overwritten: 1, refused: 1 }
   expect SavedLog.open(start) fails :damaged
 

@@ -1,10 +1,7 @@
 import crc
 import flightrec { BadLog, Counts, Recorder, SavedLog }
-import /test_support/logs { from_hex, save_whole, stop_log }
-
-fn lines_of(log: SavedLog) -> List<(Text, Bool)> {
-  log.records().map(record => (record.bytes().utf8_lossy(), record.is_after_trigger))
-}
+import /test_support/helpers { lines_of, save_whole }
+import /test_support/samples { from_hex, stop_log }
 
 fn refusal(bytes: [u8]) -> BadLog? {
   _ = SavedLog.open(bytes) catch reason { return reason }
@@ -13,7 +10,7 @@ fn refusal(bytes: [u8]) -> BadLog? {
 
 test "a log opens with its records, their marks, the counts and the ring's sizes" {
   log = SavedLog.open(stop_log())
-  expect lines_of(log) == [("bbbb", false), ("cc", false), ("STOP", true)]
+  expect lines_of(log.records()) == [("bbbb", false), ("cc", false), ("STOP", true)]
   expect log.counts() == Counts { offered: 5, held: 3, overwritten: 1, refused: 1 }
   expect log.capacity == 24 and log.share == 12 and log.share_left == 4 and log.was_triggered
 
@@ -25,14 +22,14 @@ test "a log with no records opens" {
   var recorder = Recorder.new(100, percent_after: 40)
   recorder.freeze()
   log = SavedLog.open(save_whole(edit recorder))
-  expect lines_of(log) == [] and log.share_left == 40 and not log.was_triggered
+  expect lines_of(log.records()) == [] and log.share_left == 40 and not log.was_triggered
 }
 
 test "a log remembers a trigger that no record follows" {
   var recorder = Recorder.new(4, percent_after: 0)
   expect recorder.append("") == :stored and recorder.trigger()
   log = SavedLog.open(save_whole(edit recorder))
-  expect lines_of(log) == [("", false)] and log.was_triggered
+  expect lines_of(log.records()) == [("", false)] and log.was_triggered
 }
 
 test "a log that was frozen by hand after a skipped report has the rest of its share left" {

@@ -1,5 +1,6 @@
 import flightrec { Counts, Recorder }
-import /test_support/logs { from_hex, held, save_whole, stop_log, stopped, take_piece }
+import /test_support/helpers { lines_of, save_whole, take_piece }
+import /test_support/samples { from_hex, stop_log, stopped }
 
 test "only a frozen recorder is rearmed, and it's then like a new one" {
   var recorder = Recorder.new(24, percent_after: 50)
@@ -10,11 +11,13 @@ test "only a frozen recorder is rearmed, and it's then like a new one" {
   expect not recorder.rearm() and recorder.phase == :triggered
 
   expect recorder.append("x") == :too_late
-  expect held(recorder) == [("bbbb", false), ("cc", false), ("STOP", true)]
+  expect lines_of(recorder.records()) == [("bbbb", false), ("cc", false), ("STOP", true)]
   expect recorder.counts() == Counts { offered: 5, held: 3, overwritten: 1, refused: 1 }
 
   expect recorder.rearm()
-  expect recorder.phase == :armed and not recorder.was_triggered and held(recorder) == []
+  expect recorder.phase == :armed
+    and not recorder.was_triggered
+    and lines_of(recorder.records()) == []
   expect recorder.counts() == Counts { offered: 0, held: 0, overwritten: 0, refused: 0 }
   expect recorder.share == 12 and recorder.share_left == 12
   expect not recorder.rearm()
@@ -24,7 +27,7 @@ test "rearming discards a stop that was never read or saved" {
   var recorder = Recorder.new(24, percent_after: 50)
   expect recorder.append("aaaa") == :stored and recorder.trigger()
   expect recorder.append("STOP") == :stored and recorder.append("x") == :too_late
-  expect recorder.rearm() and recorder.phase == :armed and held(recorder) == []
+  expect recorder.rearm() and recorder.phase == :armed and lines_of(recorder.records()) == []
 }
 
 test "a rearmed recorder records a second stop, with nothing of the first" {
@@ -33,7 +36,7 @@ test "a rearmed recorder records a second stop, with nothing of the first" {
   expect recorder.append("dd") == :stored and recorder.trigger()
   expect recorder.append("HALT") == :stored and recorder.append("") == :stored
   expect recorder.phase == :frozen and recorder.share_left == 0
-  expect held(recorder) == [("dd", false), ("HALT", true), ("", true)]
+  expect lines_of(recorder.records()) == [("dd", false), ("HALT", true), ("", true)]
   expect recorder.counts() == Counts { offered: 3, held: 3, overwritten: 0, refused: 0 }
 
   log = save_whole(edit recorder)

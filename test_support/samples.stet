@@ -1,4 +1,4 @@
-// What the tests of saving, opening and rearming share.
+// One small stop and the bytes of its log, which many tests start from.
 import codec
 import flightrec { Recorder }
 
@@ -24,23 +24,4 @@ pub fn stop_log() -> List<u8> {
     04 00 00 00 62 62 62 62   02 00 00 00 63 63   04 00 00 00 53 54 4f 50
     f5 4a a7 43
     """)
-}
-
-// Each record, and whether it came after the trigger.
-pub fn held(recorder: Recorder) -> List<(Text, Bool)> {
-  recorder.records().map(record => (record.bytes().utf8_lossy(), record.is_after_trigger))
-}
-
-pub fn take_piece(edit recorder: Recorder, buffer_size: Size) -> List<u8> {
-  var buffer = List.filled(buffer_size, u8(0xee))
-  size = recorder.save_piece(edit buffer)
-  expect buffer[size..].all(byte => byte == 0xee)
-  buffer[..size]
-}
-
-pub fn save_whole(edit recorder: Recorder, buffer_size: Size = 4096) -> List<u8> {
-  expect recorder.begin_save()
-  var log = List<u8>()
-  while recorder.save_remaining() > 0 { log.extend(take_piece(edit recorder, buffer_size)) }
-  log
 }
