@@ -1,8 +1,24 @@
+fn triggered(capacity: Capacity, percent_after: Percent) -> Recorder {
+  var recorder = Recorder.new(capacity, percent_after)
+  _ = recorder.trigger()
+  recorder
+}
+
 fn Recorder.offer(edit self, records: [Str]) -> List<Outcome> {
   records.map(record => @append(record))
 }
 
+fn Recorder.offer_sizes(edit self, sizes: [Size]) -> List<Outcome> {
+  sizes.map(size => @append(List.filled(size, u8(0))))
+}
+
 fn Recorder.texts(self) -> List<Text> { @records().map(record => record.bytes().utf8_lossy()) }
+
+fn Recorder.texts_after_trigger(self) -> List<Text> {
+  @records().filter(record => record.is_after_trigger).map(record => record.bytes().utf8_lossy())
+}
+
+fn reading(number: Int) -> Text { "wheels {number.zero_pad(6)}" }
 
 test "a new recorder holds nothing" {
   recorder = Recorder.new(64, percent_after: 50)
@@ -38,10 +54,6 @@ test "a record that's cut by the end of the ring reads back whole" {
   record = try recorder.records().first()
   expect record.size() == 6 and record.bytes() == "brakes".bytes
   expect record.parts().0 == "brak".bytes and record.parts().1 == "es".bytes
-}
-
-fn Recorder.texts_after_trigger(self) -> List<Text> {
-  @records().filter(record => record.is_after_trigger).map(record => record.bytes().utf8_lossy())
 }
 
 test "a trigger keeps the moments on both sides of it" {
@@ -122,8 +134,6 @@ test "a report that overruns the whole share uses none of it, and pushes nothing
   expect recorder.append("halt") == :stored and recorder.texts_after_trigger() == ["halt"]
 }
 
-fn reading(number: Int) -> Text { "wheels {number.zero_pad(6)}" }
-
 test "a long fault report doesn't end the recording of a stop" {
   var recorder = Recorder.new(65_536, percent_after: 5)
   for number in 0..10_000 { _ = recorder.append(reading(number)) }
@@ -139,16 +149,6 @@ test "a long fault report doesn't end the recording of a stop" {
   expect recorder.phase == :frozen and recorder.share_left == 12
   expect recorder.counts()
     == Counts { offered: 10_501, held: 3855, overwritten: 6337, refused: 309 }
-}
-
-fn triggered(capacity: Capacity, percent_after: Percent) -> Recorder {
-  var recorder = Recorder.new(capacity, percent_after)
-  _ = recorder.trigger()
-  recorder
-}
-
-fn Recorder.offer_sizes(edit self, sizes: [Size]) -> List<Outcome> {
-  sizes.map(size => @append(List.filled(size, u8(0))))
 }
 
 test "reports too large for the share and for the ring are skipped alike" {
