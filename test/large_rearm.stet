@@ -1,7 +1,7 @@
 // Records a second stop in a ring of 4 MiB, and times giving up a save and rearming in one of
 // 256 MiB.
 import flightrec { Counts, Recorder }
-import /test_support/helpers { check_counts, lines_of, offer_numbered, save_whole }
+import /test_support/helpers { check_counts, lines_of, offer_numbered, save_whole, take_piece }
 
 // Checks that the recorder holds just the records of 20 bytes numbered first..end.
 fn check_held(recorder: Recorder, first: Int, end: Int, after_trigger: Int) {
@@ -37,43 +37,52 @@ fn check_second_stop() {
   check_held(recorder, 168_928, 168_928 + 174_762, after_trigger: 43_690)
 }
 
-// Fills the ring past its end, perhaps begins a save, and rearms it. Returns how long it took to
-// give up the save and rearm.
-fn fill_and_rearm(edit recorder: Recorder, is_saving: Bool) -> Duration {
+fn fill_and_freeze(edit recorder: Recorder) {
   for _ in 0..17_000_000 { _ = recorder.append("twelve bytes") }
   recorder.freeze()
   if recorder.counts().overwritten == 0 { panic("the ring isn't full") }
+}
 
-  if is_saving {
-    var buffer = [u8(0); 4096]
-    _ = recorder.begin_save()
-    if recorder.save_piece(edit buffer) != 4096 { panic("the save gave no piece") }
-  }
+fn time_rearming(edit recorder: Recorder) -> Duration {
+  start = Clock.monotonic()
+  if not recorder.rearm() { panic("the full recorder wasn't rearmed") }
+  Clock.monotonic() - start
+}
+
+fn time_giving_up_and_rearming(edit recorder: Recorder) -> Duration {
+  _ = recorder.begin_save()
+  if take_piece(edit recorder, 4096).size != 4096 { panic("the save gave no piece") }
 
   start = Clock.monotonic()
-  if is_saving and not recorder.give_up_save() { panic("the save wasn't given up") }
+  if not recorder.give_up_save() { panic("the save wasn't given up") }
   if not recorder.rearm() { panic("the full recorder wasn't rearmed") }
-  time = Clock.monotonic() - start
+  Clock.monotonic() - start
+}
 
-  _ = recorder.append("a")
-  if lines_of(recorder.records()) != [("a", false)] { panic("it doesn't hold just the new record") }
-  time
+// Times a job that rearms a full ring. A busy machine can hold up any one try, so the quickest of
+// five is judged.
+fn check_time(edit recorder: Recorder, job: Str, time_job: fn(edit Recorder) -> Duration) {
+  var times = List<Duration>()
+  for _ in 0..5 {
+    fill_and_freeze(edit recorder)
+    times.push(time_job(edit recorder))
+
+    _ = recorder.append("a")
+    if lines_of(recorder.records()) != [("a", false)] {
+      panic("it doesn't hold just the new record")
+    }
+  }
+
+  quickest = times.sorted()[0]
+  if quickest >= 1ms { panic("{job} 256 MiB took {quickest}") }
+  Console.print("{job} 256 MiB took {quickest}.")
 }
 
 fn main() {
   check_second_stop()
 
-  // A busy machine can hold up any one try, so the quickest is judged.
   var recorder = Recorder.new(256 << 20, percent_after: 25)
-  for (is_saving, job) in [(false, "Rearming"), (true, "Giving up and rearming")] {
-    var quickest = fill_and_rearm(edit recorder, is_saving)
-    for _ in 0..4 {
-      quickest = min(quickest, fill_and_rearm(edit recorder, is_saving))
-    }
-
-    if quickest >= 1ms { panic("{job} 256 MiB took {quickest}") }
-    Console.print("{job} 256 MiB took {quickest}.")
-  }
-
+  check_time(edit recorder, "Rearming", time_rearming)
+  check_time(edit recorder, "Giving up and rearming", time_giving_up_and_rearming)
   Console.print("Every recording was intact.")
 }
