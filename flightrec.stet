@@ -10,7 +10,7 @@ part opening
 import ./history { entries, lost_count, space_for }
 import ./log_format { Header, contents_of, is_log, records_in, skip_records }
 import ./ring { Ring }
-import ./saving { Save }
+import ./log_writer { Save }
 
 // The bytes that each record takes up in the ring, beyond its own.
 pub const record_overhead = ring.link_size
