@@ -1,16 +1,17 @@
 // A flight recorder: a fixed ring of variable-length records that overwrites the oldest, counts
 // what it loses and freezes soon after a trigger.
+//
+// This file has the recorder, its rules and the calls that record. Its parts have the other calls.
 
 pub module
 
 must only panic explicitly
 
-part opening
+part record, reading, saving, opening, rearming
 
 import ./history { entries, lost_count, space_for }
-import ./log_format { Header, contents_of, is_log, records_in, skip_records }
-import ./ring { Ring }
 import ./log_writer { Save }
+import ./ring { Ring }
 
 // The bytes that each record takes up in the ring, beyond its own.
 pub const record_overhead = ring.link_size
@@ -104,9 +105,6 @@ pub type Recorder {
     identical(@save, old @save)
   }
 
-// How a claim describes a record: by its `bytes` and `is_after_trigger`.
-pub type Entry = history.Entry
-
 // Every record that was stored before the trigger, or so far if there has been none.
 pub spec fn Recorder.lead_up(self) -> [[u8]] {
   @ring.history[..@ring.history.size - @stored_after_trigger]
@@ -120,40 +118,11 @@ pub spec fn Recorder.held(self) -> [Entry] {
   entries(@lead_up(), @run_on())[lost_count(@lead_up() + @run_on(), @ring.capacity())..]
 }
 
-// How a claim describes a log.
-pub type Contents = log_format.Contents
-
-// What a log of this recorder should say.
-pub spec fn Recorder.contents(self) -> Contents {
-  claim result.is_possible() and result.held() == @held() and result.run_on() == @run_on()
-
-  prove @lead_up() + @run_on() == @ring.history
-
-  overwritten = lost_count(@ring.history, @ring.capacity())
-  Contents {
-    was_triggered: @was_triggered,
-    capacity: @ring.capacity(),
-    share: @share,
-    records: @ring.history[overwritten..],
-    after_trigger: @run_on().size,
-    overwritten,
-    refused: @refused,
-  }
-}
-
-// The bytes that `save_piece` has yet to give.
-pub spec fn Recorder.unsaved(self) -> [u8] {
-  if @save is some(save) { save.untaken() } else { [] }
-}
-
 // What became of a record that was offered.
 pub type Outcome =
   | stored
   | too_large  // It doesn't fit in the ring, or in a share of which over half is still unused.
   | too_late   // The ring was frozen, or froze because the record overran a half-used share.
-
-// Every record that was offered is in exactly one of `held`, `overwritten` and `refused`.
-pub data Counts { offered: Int, held: Int, overwritten: Int, refused: Int }
 
 // Allocates all the memory that the recorder will ever use. `percent_after` is the share of the
 // ring that recording may go on to fill after a trigger.
@@ -318,222 +287,4 @@ pub fn Recorder.freeze(edit self) {
   claim @phase is :frozen
 
   @phase = :frozen
-}
-
-// Discards a frozen recording, whether or not it was read or saved, and begins another in the same
-// ring. Returns false, and changes nothing, if the recorder isn't frozen or a save is under way.
-pub fn Recorder.rearm(edit self) -> Bool {
-  claim never allocates
-  claim never panics
-  claim terminates
-  claim never uses ring.link_at  // It doesn't walk the records that it forgets.
-
-  claim result == (old @phase is :frozen and (old self).unsaved() == [])
-  claim if result {
-    @phase is :armed
-      and not @was_triggered
-      and @offered == 0
-      and @refused == 0
-      and @share_left == @share
-      and @lead_up() == []
-      and @run_on() == []
-      and @unsaved() == []
-  } else {
-    identical(self, old self)
-  }
-
-  // The rest of a save is still in the ring, where new records would overwrite it.
-  if @phase is not :frozen or @save_remaining() > 0 { return false }
-
-  @ring.clear()
-  @phase = :armed
-  @was_triggered = false
-  @share_left = @share
-  @offered = 0
-  @refused = 0
-  @stored_after_trigger = 0
-  @save = none
-  true
-}
-
-// Walks at most 32 KiB of the ring, however large that is.
-pub fn Recorder.counts(self) -> Counts {
-  claim never allocates
-  claim never panics
-  claim terminates
-  claim before ring.link_at(_, at) { (at - @ring.head).abs() < longest_walk }
-  claim ring.link_at.calls.size <= longest_walk / 4
-
-  claim result.offered == result.held + result.overwritten + result.refused
-  claim result.held >= 0 and result.overwritten >= 0
-  claim result.offered == @offered and result.refused == @refused
-  claim result.held == @held().size
-  claim result.overwritten == lost_count(@lead_up() + @run_on(), @ring.capacity())
-
-  held = @ring.reader(@stored()).remaining
-  Counts { offered: @offered, held, overwritten: @stored() - held, refused: @refused }
-}
-
-// Returns the records that are held, oldest first, without copying them.
-pub fn Recorder.records(self) -> Records {
-  claim never allocates
-  claim never panics
-  claim terminates
-  claim before ring.link_at(_, at) { (at - @ring.head).abs() < longest_walk }
-  claim ring.link_at.calls.size <= longest_walk / 4
-
-  claim result.remaining() == @held()
-
-  // Nothing from after the trigger is ever lost, and nor is as much of what led up to it as fits
-  // in the rest of the ring.
-  spec safe = entries(@lead_up()[lost_count(@lead_up(), @ring.capacity() - @share)..], @run_on())
-  claim result.remaining().last_items(safe.size) == safe
-
-  proof history.run_on_costs_only_its_share(@lead_up(), @run_on(), @share, @ring.capacity())
-  Records { reader: @ring.reader(@stored()), after_trigger: @stored_after_trigger }
-}
-
-// Begins a save of the log as it is now, in place of any earlier save. Returns false, and changes
-// nothing, unless the recorder is frozen. Like `counts`, it walks at most 32 KiB of the ring.
-pub fn Recorder.begin_save(edit self) -> Bool {
-  claim never allocates
-  claim never panics
-  claim terminates
-  claim before ring.link_at(_, at) { (at - old @ring.head).abs() < longest_walk }
-  claim ring.link_at.calls.size <= longest_walk / 4
-
-  claim result == (old @phase is :frozen) and @phase == old @phase
-  claim if result {
-    @unsaved() == (old self).contents().encoding()
-  } else {
-    identical(self, old self)
-  }
-
-  if @phase is not :frozen { return false }
-
-  reader = @ring.reader(@stored())
-  header = Header {
-    was_triggered: @was_triggered,
-    capacity: @ring.capacity(),
-    share: @share,
-    held: reader.remaining,
-    after_trigger: @stored_after_trigger,
-    overwritten: @stored() - reader.remaining,
-    refused: @refused,
-  }
-
-  @save = Save.new(header, @ring, reader.bookmark(), proof_only(@contents()))
-  true
-}
-
-// Puts the save's next bytes at the start of `buffer`, and returns how many. They fill it unless
-// fewer remain.
-pub fn Recorder.save_piece(edit self, edit buffer: [u8]) -> Size {
-  claim never allocates
-  claim never panics
-  claim terminates
-  claim never uses Ring.reader  // It keeps its place, and never searches for it.
-  claim ring.Reader.next.calls.size <= buffer.size / 4 + 2
-
-  spec unsaved = (old self).unsaved()
-  claim result == min(buffer.size, unsaved.size) and @phase == old @phase
-  claim buffer[..result] == unsaved[..result] and buffer[result..] == (old buffer)[result..]
-  claim @unsaved() == unsaved[result..]
-
-  edit save = @save else return 0
-  size = min(buffer.size, save.remaining())
-  save.fill(@ring, edit buffer[..size])
-  size
-}
-
-// Ends a save without taking the rest of it, so that the recorder can be rearmed. Returns false,
-// and changes nothing, if no save is under way.
-pub fn Recorder.give_up_save(edit self) -> Bool {
-  claim never allocates
-  claim never panics
-  claim terminates
-  claim never uses ring.link_at  // It doesn't walk the records that it leaves unsaved.
-  claim never uses Save.fill     // Nor does it take the rest of the log, just to drop it.
-
-  claim result == ((old self).unsaved() != [])
-  claim @unsaved() == [] and @phase == old @phase
-  claim result or identical(self, old self)
-
-  if @save_remaining() == 0 { return false }
-
-  @save = none
-  true
-}
-
-// How many bytes `save_piece` has yet to give, which is 0 with no save under way.
-pub fn Recorder.save_remaining(self) -> Size {
-  claim never allocates
-  claim never panics
-  claim terminates
-  claim result == @unsaved().size
-
-  if @save is some(save) { save.remaining() } else { 0 }
-}
-
-// The last `after_trigger` of the reader's records were stored after the trigger.
-pub type Records { reader: ring.Reader, after_trigger: Int }
-  claim @after_trigger >= 0
-
-// What `next` has yet to return.
-pub spec fn Records.remaining(self) -> [Entry] {
-  unread = @reader.unread()
-  trigger_at = max(unread.size - @after_trigger, 0)
-  entries(unread[..trigger_at], unread[trigger_at..])
-}
-
-pub Records is Iterator {
-  fn next(edit self) -> Record? {
-    claim never allocates
-    claim never panics
-    claim terminates
-    claim if result is some(record) {
-      (old self).remaining() == [record.entry()] + @remaining()
-    } else {
-      (old self).remaining() == [] and @remaining() == []
-    }
-
-    (front, back) = try @reader.next()
-    Record { front, back, is_after_trigger: @reader.remaining < @after_trigger }
-  }
-}
-
-// One record, borrowed from the ring or from a saved log.
-pub type Record { front: [u8], back: [u8], pub readonly is_after_trigger: Bool }
-
-pub spec fn Record.entry(self) -> Entry {
-  Entry { bytes: @front + @back, is_after_trigger: @is_after_trigger }
-}
-
-pub fn Record.size(self) -> Int {
-  claim never allocates
-  claim never panics
-  claim terminates
-  claim result == @entry().bytes.size
-
-  @front.size + @back.size
-}
-
-// Returns a copy of the record, exactly as it was written.
-pub fn Record.bytes(self) -> List<u8> {
-  claim never panics
-  claim terminates
-  claim result == @entry().bytes
-
-  concat([@front, @back])
-}
-
-// Returns the record in two parts, without copying it. The second part is empty unless the end of
-// the ring cuts the record.
-pub fn Record.parts(self) -> ([u8], [u8]) {
-  claim never allocates
-  claim never panics
-  claim terminates
-  claim result.0 + result.1 == @entry().bytes
-
-  (@front, @back)
 }

@@ -1,6 +1,8 @@
 // Opens a saved log. Its bytes may come from anywhere, so no number in them is trusted.
 part of flightrec
 
+import ./log_format { Header, contents_of, is_log, records_in, skip_records }
+
 // Why some bytes didn't open. If several apply, it's the first.
 pub type BadLog =
   | not_a_log  // They don't begin with RCFR.
