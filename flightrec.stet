@@ -45,7 +45,7 @@ pub type Recorder {
   pub readonly offered: Int = 0,
   pub readonly refused: Int = 0,
   stored_after_trigger: Int = 0,
-  save: Save? = none,  // The latest one, which may have been taken to its end.
+  save: Save? = none,  // The one that's under way, if any.
 }
   claim 0 <= @refused <= @offered
 
@@ -60,6 +60,9 @@ pub type Recorder {
 
   // A save reads straight from the ring, so that has to stay as it was.
   claim if @save is some(save) { @phase is :frozen and save.is_of(@ring) }
+
+  // A save is dropped as its last byte is taken, so `none` is the only way to have none under way.
+  claim if @save is some(save) { save.remaining() > 0 }
 
   // The rest bind only methods, so any new call that edits a recorder has to be one.
   claim every pub method {
@@ -100,8 +103,8 @@ pub type Recorder {
       and @stored_after_trigger == old @stored_after_trigger
   }
 
-  // No other call disturbs a save. `rearm` only drops one that's been taken to its end.
-  claim every pub method except [begin_save, save_piece, give_up_save, rearm] {
+  // No other call disturbs a save.
+  claim every pub method except [begin_save, save_piece, give_up_save] {
     identical(@save, old @save)
   }
 

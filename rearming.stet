@@ -24,7 +24,7 @@ pub fn Recorder.rearm(edit self) -> Bool {
   }
 
   // The rest of a save is still in the ring, where new records would overwrite it.
-  if @phase is not :frozen or @save_remaining() > 0 { return false }
+  if @phase is not :frozen or @save is not none { return false }
 
   @ring.clear()
   @phase = :armed
@@ -33,6 +33,5 @@ pub fn Recorder.rearm(edit self) -> Bool {
   @offered = 0
   @refused = 0
   @stored_after_trigger = 0
-  @save = none
   true
 }

@@ -79,6 +79,7 @@ pub fn Recorder.save_piece(edit self, edit buffer: [u8]) -> Size {
   edit save = @save else return 0
   size = min(buffer.size, save.remaining())
   save.fill(@ring, edit buffer[..size])
+  if save.remaining() == 0 { @save = none }
   size
 }
 
@@ -95,7 +96,7 @@ pub fn Recorder.give_up_save(edit self) -> Bool {
   claim @unsaved() == [] and @phase == old @phase
   claim result or identical(self, old self)
 
-  if @save_remaining() == 0 { return false }
+  if @save is none { return false }
 
   @save = none
   true
