@@ -9,12 +9,13 @@ must only panic explicitly
 
 part record, reading, saving, opening, rearming
 
+import ./framing
 import ./history { entries, lost_count, space_for }
 import ./log_writer { Save }
 import ./ring { Ring }
 
 // The bytes that each record takes up in the ring, beyond its own.
-pub const record_overhead = ring.link_size
+pub const record_overhead = framing.record_overhead
 
 // The size of the ring in bytes, from 4 to 4 GiB.
 pub type Capacity = ring.Capacity

@@ -3,15 +3,13 @@
 part proofs/encoding, proofs/decoding
 
 import crc
+import ./framing { record_overhead }
 import ./history { Entry, entries, space_for }
 
 pub const magic = "RCFR"
 pub const version: u8 = 1
 pub const header_size = 54
 pub const checksum_size = 4
-
-// Each record comes after its size, which takes this many bytes.
-pub const prefix_size = 4
 
 pub type Count = Int where it >= 0
 
@@ -114,11 +112,11 @@ pub spec fn contents_of(log: [u8]) -> Contents {
 pub spec fn records_in(body: [u8]) -> [[u8]] {
   opaque
 
-  claim result.size * prefix_size <= body.size
+  claim result.size * record_overhead <= body.size
 
-  if body.size < prefix_size { return [] }
-  end = prefix_size + Int(body.load_le32(0))
-  if end > body.size { [] } else { [body[prefix_size..end]] + records_in(body[end..]) }
+  if body.size < record_overhead { return [] }
+  end = record_overhead + Int(body.load_le32(0))
+  if end > body.size { [] } else { [body[record_overhead..end]] + records_in(body[end..]) }
 }
 
 pub spec fn Header.describes(self, contents: Contents) -> Bool {
@@ -186,10 +184,10 @@ pub fn cut_record(body: [u8]) -> ([u8], [u8])? {
     none => []
   }
 
-  end = prefix_size + Int(try body.le32(0))
+  end = record_overhead + Int(try body.le32(0))
   if end > body.size { return none }
 
-  (body[prefix_size..end], body[end..])
+  (body[record_overhead..end], body[end..])
 }
 
 // Returns what follows the first `count` records, or none as soon as the bytes run out.
@@ -200,7 +198,7 @@ pub fn skip_records(body: [u8], count: Count) -> [u8]? {
     records_in(rest) == records[count..] and rest.size == body.size - space_for(records[..count])
   }
 
-  claim cut_record.calls.size <= body.size / prefix_size + 1
+  claim cut_record.calls.size <= body.size / record_overhead + 1
 
   var rest = body
   for skipped in 0..count {

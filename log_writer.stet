@@ -4,8 +4,9 @@
 // checksum. Between pieces a save keeps its place in the ring, so it never has to search again.
 
 import crc
+import ./framing { record_overhead }
 import ./history { space_for }
-import ./log_format { Contents, Header, checksum_size, header_size, prefix_size }
+import ./log_format { Contents, Header, checksum_size, header_size }
 import ./ring { Bookmark, Reader, Ring }
 
 pub type Save {
@@ -25,7 +26,7 @@ pub type Save {
     == header_size + space_for(@contents.records[..@header.held - @bookmark.remaining])
   claim @record_at <= max(@taken, header_size)
   claim if @contents.records.get(@header.held - @bookmark.remaining) is some(record) {
-    @taken < @record_at + prefix_size + record.size
+    @taken < @record_at + record_overhead + record.size
   }
 
 pub spec fn Save.untaken(self) -> [u8] { @contents.encoding()[@taken..] }
@@ -47,6 +48,7 @@ pub fn Save.new<sector_size>(
   proved require contents.records == ring.history.last_items(oldest.remaining)
   claim result.is_of(ring) and result.untaken() == contents.encoding()
 
+  // The records take up as much of the log as of the ring, since their overhead is the same.
   size = header_size + ring.space_from(oldest) + checksum_size
   Save { header, size, bookmark: oldest, contents }
 }
@@ -60,7 +62,7 @@ pub fn Save.fill<sector_size>(edit self, ring: Ring<sector_size>, edit piece: [u
   claim @is_of(ring)
   claim piece == (old self).untaken()[..piece.size]
   claim @untaken() == (old self).untaken()[piece.size..]
-  claim Reader.next.calls.size <= piece.size / prefix_size + 2
+  claim Reader.next.calls.size <= piece.size / record_overhead + 2
 
   spec records = @contents.records
   spec log = @contents.encoding()
@@ -72,7 +74,7 @@ pub fn Save.fill<sector_size>(edit self, ring: Ring<sector_size>, edit piece: [u
   while reader.next() is some((front, back)) {
     invariant ring.has_place(@bookmark) and identical(reader, ring.reader_at(@bookmark))
     invariant Reader.next.calls.size == 0
-      or @taken + (Reader.next.calls.size - 1) * prefix_size < @record_at <= end
+      or @taken + (Reader.next.calls.size - 1) * record_overhead < @record_at <= end
 
     // The piece is right as far as the bookmark's record.
     invariant @record_at == header_size + space_for(records[..records.size - @bookmark.remaining])
@@ -81,7 +83,7 @@ pub fn Save.fill<sector_size>(edit self, ring: Ring<sector_size>, edit piece: [u
     spec number = records.size - @bookmark.remaining
     prove front + back == records[number]
     proof log_format.record_in_encoding(@contents, number)
-    front_at = @record_at + prefix_size
+    front_at = @record_at + record_overhead
     back_at = front_at + front.size
     copy_overlap(edit piece, @taken, u32(front.size + back.size).le_bytes(), @record_at)
     copy_overlap(edit piece, @taken, front, front_at)

@@ -20,13 +20,12 @@
 part proofs/frames, proofs/checkpoints
 
 import ./copying { copy_record }
+import ./framing { record_overhead }
 import ./history { lost_count, space_for }
-
-pub const link_size = 4
 
 // A ring has room for at least an empty record, and any record that fits has a size that a link
 // can hold.
-pub type Capacity = Int where link_size <= it <= 1 << 32
+pub type Capacity = Int where record_overhead <= it <= 1 << 32
 
 // The place between two frames, with all that's needed to walk from it in either direction.
 type Checkpoint {
@@ -44,11 +43,11 @@ pub type Ring<sector_size> {
   // Every record pushed since the ring was made or cleared, oldest first. Only proofs have it.
   pub readonly history: ProofOnly<List<List<u8>>> = proof_only([]),
 }
-  where link_size <= bytes.size <= 1 << 32,
+  where record_overhead <= bytes.size <= 1 << 32,
     head < sector_end <= bytes.size,
     checkpoints.size == checkpoint_count(bytes.size, sector_size)
   claim @sector_end == min((@head / sector_size + 1) * sector_size, @bytes.size)
-  claim every record in @history { link_size + record.size <= @bytes.size }
+  claim every record in @history { record_overhead + record.size <= @bytes.size }
   claim @newest_size == size_before(@history, @history.size)
   claim has_frames(unrolled(@bytes, @head), @history)
   claim every sector, checkpoint in @checkpoints {
@@ -91,17 +90,17 @@ pub fn Ring.capacity(self) -> Capacity { @bytes.size }
 // Adds a record, over as many of the oldest as it needs, if that leaves the head in its sector.
 // Otherwise it changes nothing and returns false, and the record needs `push`.
 pub inline fn Ring.try_push(edit self, record: [u8]) -> Bool {
-  claim result == (old @head + link_size + record.size < old @sector_end)
+  claim result == (old @head + record_overhead + record.size < old @sector_end)
   claim if result { @history == old @history + [record] } else { identical(self, old self) }
   claim @capacity() == (old self).capacity()
 
-  end = @head + link_size + record.size
+  end = @head + record_overhead + record.size
   if end >= @sector_end { return false }
 
   size = u32(record.size)
   edit frame = @bytes[@head..end]
   frame.store_le32(0, size ^ @newest_size)
-  copy_record(edit frame[link_size..], record)
+  copy_record(edit frame[record_overhead..], record)
 
   // As in `push`, the new frame covers only the oldest bytes, and makes every other frame older.
   proof push_keeps_frames(unrolled(old @bytes, @head), @history, record)
@@ -117,14 +116,14 @@ pub inline fn Ring.try_push(edit self, record: [u8]) -> Bool {
 // Its helpers aren't methods, since a call that took the whole ring would make a caller's loop keep
 // all of the ring's fields in memory.
 pub inline fn Ring.push(edit self, record: [u8], pushed: Int) {
-  require link_size + record.size <= @capacity(), pushed >= 0
+  require record_overhead + record.size <= @capacity(), pushed >= 0
   proved require pushed == @history.size + 1
   claim @history == old @history + [record]
   claim @capacity() == (old self).capacity()
 
   size = u32(record.size)
   end = write_frame(edit @bytes, @head, size ^ @newest_size, record)
-  if @head + link_size + record.size >= @sector_end and not @checkpoints.is_empty() {
+  if @head + record_overhead + record.size >= @sector_end and not @checkpoints.is_empty() {
     sector = end / sector_size
     landing = Checkpoint { at: u32(end), previous_size: size, pushed }
     fill_around(edit @checkpoints, @head / sector_size, sector, landing)
@@ -153,14 +152,14 @@ fn fill_around(edit checkpoints: [Checkpoint], first: Size, end: Size, value: Ch
 
 // Returns where the next frame starts.
 fn write_frame(edit bytes: [u8], at: Size, link: u32, record: [u8]) -> Size {
-  require at < bytes.size, link_size + record.size <= bytes.size
-  claim result == forward(bytes, at, link_size + record.size)
+  require at < bytes.size, record_overhead + record.size <= bytes.size
+  claim result == forward(bytes, at, record_overhead + record.size)
   claim unrolled(bytes, result)
-    == unrolled(old bytes, at)[link_size + record.size..] + link.le_bytes() + record
+    == unrolled(old bytes, at)[record_overhead + record.size..] + link.le_bytes() + record
 
-  start = if at + link_size < bytes.size {
+  start = if at + record_overhead < bytes.size {
     bytes.store_le32(at, link)
-    at + link_size
+    at + record_overhead
   } else {
     write_around(edit bytes, at, link.le_bytes())
   }
@@ -189,7 +188,7 @@ pub type Reader {
   // The ring's own, for proofs.
   head: ProofOnly<Size>,
   history: ProofOnly<List<List<u8>>>,
-} where link_size <= bytes.size, at < bytes.size, remaining >= 0
+} where record_overhead <= bytes.size, at < bytes.size, remaining >= 0
   claim @head < @bytes.size <= 1 << 32 and has_frames(unrolled(@bytes, @head), @history)
   claim is_start_of(@at, @history.size - @remaining, @history, @head, @bytes.size)
   claim @previous_size == size_before(@history, @history.size - @remaining)
@@ -208,7 +207,7 @@ pub fn Ring.reader(self, pushed: Int) -> Reader {
   claim result.unread() == @history[lost_count(@history, @capacity())..]
   claim @has_place(result.bookmark())
   claim before link_at(_, at) { (at - @head).abs() < sector_size }
-  claim link_at.calls.size * link_size < sector_size + link_size
+  claim link_at.calls.size * record_overhead < sector_size + record_overhead
 
   checkpoint = @checkpoints.get(@head / sector_size)
     else Checkpoint { at: u32(@head), previous_size: @newest_size, pushed }
@@ -216,14 +215,15 @@ pub fn Ring.reader(self, pushed: Int) -> Reader {
 
   // The frames before the checkpoint are whole for as far back as the head.
   var room = if at > @head { at - @head } else { at - @head + @bytes.size }
-  while lost > 0 and link_size + Int(size) <= room {
+  while lost > 0 and record_overhead + Int(size) <= room {
     invariant is_start_of(at, lost, @history, @head, @bytes.size)
     invariant size == size_before(@history, lost) and room == @bytes.size - age(@history, lost)
     invariant lost <= checkpoint.pushed and link_at.calls.size == checkpoint.pushed - lost
-    invariant lost == checkpoint.pushed or room + (link_at.calls.size - 1) * link_size < sector_size
+    invariant lost == checkpoint.pushed
+      or room + (link_at.calls.size - 1) * record_overhead < sector_size
 
     proof step_back(@history, lost)
-    frame_size = link_size + Int(size)
+    frame_size = record_overhead + Int(size)
     room -= frame_size
     at = backward(@bytes, at, frame_size)
     proof frame_is_intact(@bytes, @head, @history, lost - 1, at)
@@ -262,7 +262,7 @@ pub Reader is Iterator {
     size = Int(@previous_size)
     prove size == @history[number].size
     if size > @bytes.size { panic("a link gives a size that's larger than the ring") }
-    start = forward(@bytes, @at, link_size)
+    start = forward(@bytes, @at, record_overhead)
     before_end = min(size, @bytes.size - start)
 
     @at = forward(@bytes, start, size)
@@ -310,13 +310,13 @@ pub fn Ring.space_from(self, bookmark: Bookmark) -> Size {
 }
 
 fn link_at(bytes: [u8], at: Size) -> u32 {
-  require link_size <= bytes.size, at < bytes.size
-  claim result.le_bytes() == unrolled(bytes, at)[..link_size]
+  require record_overhead <= bytes.size, at < bytes.size
+  claim result.le_bytes() == unrolled(bytes, at)[..record_overhead]
 
   if bytes.le32(at) is some(link) { return link }
 
-  var link = [u8(0); link_size]
-  for i in 0..link_size { link[i] = bytes[forward(bytes, at, i)] }
+  var link = [u8(0); record_overhead]
+  for i in 0..record_overhead { link[i] = bytes[forward(bytes, at, i)] }
   link.load_le32(0)
 }
 

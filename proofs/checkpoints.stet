@@ -31,7 +31,8 @@ spec fn Checkpoint.is_near(self, end: Int, history: [[u8]], head: Int, capacity:
 
 proof fn step_back(history: [[u8]], number: Int) {
   require 0 < number <= history.size
-  claim age(history, number - 1) == age(history, number) + link_size + history[number - 1].size
+  claim age(history, number - 1)
+    == age(history, number) + record_overhead + history[number - 1].size
 }
 
 proof fn frame_is_intact(bytes: [u8], head: Int, history: [[u8]], number: Int, at: Int) {

@@ -37,7 +37,7 @@ proof fn body_writes_back(body: [u8]) {
   claim size <= body.size and body_for(records_in(body)) == body[..size]
 
   if records_in(body).first() is some(first) {
-    spec rest = body[prefix_size + first.size..]
+    spec rest = body[record_overhead + first.size..]
     body_writes_back(rest)
   }
 }
@@ -91,7 +91,7 @@ proof fn cut_loses_a_record(body: [u8], size: Int) {
   claim records_in(body[..size]).size < records_in(body).size
 
   if records_in(body[..size]).first() is some(first) {
-    spec end = prefix_size + first.size
+    spec end = record_overhead + first.size
     cut_loses_a_record(body[end..], size - end)
   }
 }

@@ -22,8 +22,9 @@ pub proof fn record_in_encoding(contents: Contents, number: Int) {
   spec record = contents.records[number]
   spec at = header_size + space_for(contents.records[..number])
   claim appears_at(contents.encoding(), u32.wrap(record.size).le_bytes(), at)
-  claim appears_at(contents.encoding(), record, at + prefix_size)
-  claim at + prefix_size + record.size == header_size + space_for(contents.records[..number + 1])
+  claim appears_at(contents.encoding(), record, at + record_overhead)
+  claim at + record_overhead + record.size
+    == header_size + space_for(contents.records[..number + 1])
 
   body_splits(contents.records, number)
 }

@@ -45,15 +45,15 @@ spec fn has_frames(line: [u8], history: [[u8]]) -> Bool {
 
 proof fn push_adds_to_ages(history: [[u8]], record: [u8]) {
   claim every number in 0..=history.size {
-    age(history + [record], number) == age(history, number) + link_size + record.size
+    age(history + [record], number) == age(history, number) + record_overhead + record.size
   }
 }
 
 proof fn push_keeps_frames(line: [u8], history: [[u8]], record: [u8]) {
-  require has_frames(line, history), link_size + record.size <= line.size
+  require has_frames(line, history), record_overhead + record.size <= line.size
 
   spec frame = frame_of(history + [record], history.size)
-  claim has_frames(line[link_size + record.size..] + frame, history + [record])
+  claim has_frames(line[record_overhead + record.size..] + frame, history + [record])
 
   push_adds_to_ages(history, record)
 }
