@@ -11,6 +11,17 @@ pub const version: u8 = 1
 pub const header_size = 54
 pub const checksum_size = 4
 
+// Where each field lies in the header. The spec functions spell these numbers out for themselves,
+// so that a slip here fails a proof.
+pub const version_at = 4
+const trigger_at = 5
+const capacity_at = 6
+const share_at = 14
+const held_at = 22
+const after_trigger_at = 30
+const overwritten_at = 38
+const refused_at = 46
+
 pub type Count = Int where it >= 0
 
 pub data Header {
@@ -135,15 +146,15 @@ pub fn Header.encode(self) -> [u8; header_size] {
   }
 
   var bytes = [u8(0); header_size]
-  bytes[..4].copy_from(magic)
-  bytes[4] = version
-  bytes[5] = u8(@was_triggered)
-  bytes.store_le64(6, u64(@capacity))
-  bytes.store_le64(14, u64(@share))
-  bytes.store_le64(22, u64(@held))
-  bytes.store_le64(30, u64(@after_trigger))
-  bytes.store_le64(38, u64(@overwritten))
-  bytes.store_le64(46, u64(@refused))
+  bytes[..magic.size].copy_from(magic)
+  bytes[version_at] = version
+  bytes[trigger_at] = u8(@was_triggered)
+  bytes.store_le64(capacity_at, u64(@capacity))
+  bytes.store_le64(share_at, u64(@share))
+  bytes.store_le64(held_at, u64(@held))
+  bytes.store_le64(after_trigger_at, u64(@after_trigger))
+  bytes.store_le64(overwritten_at, u64(@overwritten))
+  bytes.store_le64(refused_at, u64(@refused))
   bytes
 }
 
@@ -151,16 +162,16 @@ pub fn Header.encode(self) -> [u8; header_size] {
 pub fn Header.decode(bytes: [u8]) -> Header? {
   require bytes.size >= header_size
 
-  if bytes[5] > 1 { return none }
+  if bytes[trigger_at] > 1 { return none }
 
   Header {
-    was_triggered: bytes[5] == 1,
-    capacity: try Count.of(bytes.load_le64(6)),
-    share: try Count.of(bytes.load_le64(14)),
-    held: try Count.of(bytes.load_le64(22)),
-    after_trigger: try Count.of(bytes.load_le64(30)),
-    overwritten: try Count.of(bytes.load_le64(38)),
-    refused: try Count.of(bytes.load_le64(46)),
+    was_triggered: bytes[trigger_at] == 1,
+    capacity: try Count.of(bytes.load_le64(capacity_at)),
+    share: try Count.of(bytes.load_le64(share_at)),
+    held: try Count.of(bytes.load_le64(held_at)),
+    after_trigger: try Count.of(bytes.load_le64(after_trigger_at)),
+    overwritten: try Count.of(bytes.load_le64(overwritten_at)),
+    refused: try Count.of(bytes.load_le64(refused_at)),
   }
 }
 

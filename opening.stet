@@ -56,7 +56,10 @@ pub fn SavedLog.open(take bytes: List<u8>) -> SavedLog fails BadLog {
   }
 
   if not bytes.starts_with(log_format.magic) { fail :not_a_log }
-  if bytes.get(4) is some(version) and version != log_format.version { fail :unknown_version }
+  if bytes.get(log_format.version_at) is some(version) and version != log_format.version {
+    fail :unknown_version
+  }
+
   if not log_format.has_right_checksum(bytes) { fail :damaged }
 
   header = Header.decode(bytes) else fail :damaged
