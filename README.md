@@ -146,11 +146,12 @@ Bad bytes give no records, and the first of these reasons that applies:
 A log is impossible just where:
 
 - the trigger's byte is over 1, or is 0 with records after the trigger;
-- the capacity is outside 4 bytes to 4 GiB, or the share exceeds it;
+- the capacity is outside 4 bytes to 4 GiB;
+- the share exceeds the capacity;
 - more records came after the trigger than are held;
+- held, overwritten and refused add up to 2^63 or more;
 - the records, at their size plus 4 each, exceed the capacity, or those after the trigger exceed the
-  share;
-- held, overwritten and refused add up to 2^63 or more.
+  share.
 
 The checksum catches accidents. It can't show that nobody has edited a log on purpose.
 

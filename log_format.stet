@@ -7,13 +7,13 @@ import ./framing { record_overhead }
 import ./history { Entry, entries, space_for }
 
 pub const magic = "RCFR"
-pub const version: u8 = 1
+const version: u8 = 1
 pub const header_size = 54
 pub const checksum_size = 4
 
 // Where each field lies in the header. The spec functions spell these numbers out for themselves,
 // so that a slip here fails a proof.
-pub const version_at = 4
+const version_at = 4
 const trigger_at = 5
 const capacity_at = 6
 const share_at = 14
@@ -173,6 +173,11 @@ pub fn Header.decode(bytes: [u8]) -> Header? {
     overwritten: try Count.of(bytes.load_le64(overwritten_at)),
     refused: try Count.of(bytes.load_le64(refused_at)),
   }
+}
+
+// It's false if the bytes stop short of the version.
+pub fn has_other_version(log: [u8]) -> Bool {
+  log.get(version_at) is some(byte) and byte != version
 }
 
 // It's false if there isn't room for both a header and a checksum.

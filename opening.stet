@@ -56,27 +56,50 @@ pub fn SavedLog.open(take bytes: List<u8>) -> SavedLog fails BadLog {
   }
 
   if not bytes.starts_with(log_format.magic) { fail :not_a_log }
-  if bytes.get(log_format.version_at) is some(version) and version != log_format.version {
-    fail :unknown_version
-  }
+  if log_format.has_other_version(bytes) { fail :unknown_version }
 
-  if not log_format.has_right_checksum(bytes) { fail :damaged }
+  (header, run_on_size) = check_log(bytes) else fail :damaged
+  Header { capacity, share, was_triggered, .. } = header
+  SavedLog { bytes, header, capacity, share, share_left: share - run_on_size, was_triggered }
+}
 
-  header = Header.decode(bytes) else fail :damaged
+// Returns a log's header and the size of its run-on, or none if the log is damaged.
+fn check_log(bytes: [u8]) -> (Header, Size)? {
+  if not log_format.has_right_checksum(bytes) { return none }
+
+  header = try Header.decode(bytes)
+  if has_impossible_header(header) { return none }
+
   body = log_format.body_of(bytes)
-  if header.after_trigger > header.held { fail :damaged }
-  run_on = skip_records(body, header.held - header.after_trigger) else fail :damaged
-  left_over = skip_records(run_on, header.after_trigger) else fail :damaged
-  if not left_over.is_empty() { fail :damaged }
+  run_on = try find_run_on(body, header)
+  if has_impossible_records(header, body, run_on) { return none }
 
-  capacity = Capacity.of(header.capacity) else fail :damaged
-  if header.share > capacity or body.size > capacity or run_on.size > header.share { fail :damaged }
-  if header.after_trigger > 0 and not header.was_triggered { fail :damaged }
-  if i128(header.held) + header.overwritten + header.refused > Int.max_value() { fail :damaged }
+  (header, run_on.size)
+}
 
-  share_left = header.share - run_on.size
-  Header { share, was_triggered, .. } = header
-  SavedLog { bytes, header, capacity, share, share_left, was_triggered }
+// This and the next function follow README.md's list of what's impossible, a line for each item.
+// `Header.decode` has already refused a trigger's byte over 1, and any number of 2^63 or more.
+fn has_impossible_header(header: Header) -> Bool {
+  (header.after_trigger > 0 and not header.was_triggered)
+    or Capacity.of(header.capacity) is none
+    or header.share > header.capacity
+    or header.after_trigger > header.held
+    or i128(header.held) + header.overwritten + header.refused > Int.max_value()
+}
+
+// A record has the same overhead in a log as in the ring, so these sizes are its space in either.
+fn has_impossible_records(header: Header, body: [u8], run_on: [u8]) -> Bool {
+  body.size > header.capacity or run_on.size > header.share
+}
+
+// Returns the end of `body` that has the records from after the trigger. It's none if `body` is cut
+// short of the header's number of records, or has bytes left over.
+fn find_run_on(body: [u8], header: Header) -> [u8]? {
+  require header.after_trigger <= header.held
+
+  run_on = try skip_records(body, header.held - header.after_trigger)
+  left_over = try skip_records(run_on, header.after_trigger)
+  if left_over.is_empty() { run_on } else { none }
 }
 
 // The recorder's counts when the save began.
