@@ -1,7 +1,7 @@
 // Opens a saved log. Its bytes may come from anywhere, so no number in them is trusted.
 part of flightrec
 
-import ./log_format { Header, contents_of, is_log, records_in, skip_records }
+import ./log_format { Count, Header, contents_of, is_log, records_in, skip_records }
 
 // Why some bytes didn't open. If several apply, it's the first.
 pub type BadLog =
@@ -22,15 +22,20 @@ pub BadLog is Shown {
 // A log that was saved and has been opened. It can only be read.
 pub type SavedLog {
   bytes: List<u8>,
-  header: Header,
   pub readonly capacity: Capacity,
   pub readonly share: Size,
   pub readonly share_left: Size,
   pub readonly was_triggered: Bool,
+  held: Count,
+  after_trigger: Count,
+  overwritten: Count,
+  refused: Count,
 } where bytes.size >= log_format.header_size + log_format.checksum_size
-  claim @contents().is_possible() and @header.describes(@contents())
+  claim @contents().is_possible()
   claim @capacity == @contents().capacity and @was_triggered == @contents().was_triggered
   claim @share == @contents().share and @share_left == @share - space_for(@contents().run_on())
+  claim @held == @contents().records.size and @after_trigger == @contents().after_trigger
+  claim @overwritten == @contents().overwritten and @refused == @contents().refused
 
 pub spec fn SavedLog.contents(self) -> Contents { contents_of(@bytes) }
 
@@ -59,8 +64,17 @@ pub fn SavedLog.open(take bytes: List<u8>) -> SavedLog fails BadLog {
   if log_format.has_other_version(bytes) { fail :unknown_version }
 
   (header, run_on_size) = check_log(bytes) else fail :damaged
-  Header { capacity, share, was_triggered, .. } = header
-  SavedLog { bytes, header, capacity, share, share_left: share - run_on_size, was_triggered }
+  SavedLog {
+    bytes,
+    capacity: header.capacity,
+    share: header.share,
+    share_left: header.share - run_on_size,
+    was_triggered: header.was_triggered,
+    held: header.held,
+    after_trigger: header.after_trigger,
+    overwritten: header.overwritten,
+    refused: header.refused,
+  }
 }
 
 // Returns a log's header and the size of its run-on, or none if the log is damaged.
@@ -111,8 +125,8 @@ pub fn SavedLog.counts(self) -> Counts {
   claim result.held == @contents().records.size
   claim result.overwritten == @contents().overwritten and result.refused == @contents().refused
 
-  Header { held, overwritten, refused, .. } = @header
-  Counts { offered: held + overwritten + refused, held, overwritten, refused }
+  offered = @held + @overwritten + @refused
+  Counts { offered, held: @held, overwritten: @overwritten, refused: @refused }
 }
 
 // Returns the records, oldest first, without copying them.
@@ -122,13 +136,11 @@ pub fn SavedLog.records(self) -> SavedRecords {
   claim terminates
   claim result.remaining() == @contents().held()
 
-  SavedRecords {
-    body: log_format.body_of(@bytes),
-    before_trigger: @header.held - @header.after_trigger,
-  }
+  SavedRecords { body: log_format.body_of(@bytes), before_trigger: @held - @after_trigger }
 }
 
 // The first `before_trigger` of the records that are left in `body` came before the trigger.
+// `Records` counts from the other end, but `body` doesn't say how many records are left in it.
 pub type SavedRecords { body: [u8], before_trigger: Int } where before_trigger >= 0
 
 // What `next` has yet to return.

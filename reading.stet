@@ -38,7 +38,8 @@ pub fn Recorder.records(self) -> Records {
   Records { reader: @ring.reader(@stored()), after_trigger: @stored_after_trigger }
 }
 
-// The last `after_trigger` of the reader's records were stored after the trigger.
+// The last `after_trigger` of the reader's records were stored after the trigger. The reader
+// already counts what's left, so this needn't count down as `SavedRecords` does.
 pub type Records { reader: ring.Reader, after_trigger: Int }
   claim @after_trigger >= 0
 
