@@ -153,7 +153,7 @@ pub fn Recorder.max_record_size(self) -> Size {
 }
 
 // How many records this recording has stored, whether or not they're still held.
-inline fn Recorder.stored(self) -> Int { @offered - @refused }
+fn Recorder.stored(self) -> Int { @offered - @refused }
 
 // Copies a record into the ring, pushing out as many of the oldest as it needs room for. A record
 // that's refused is counted, and pushes out nothing.
@@ -240,10 +240,10 @@ fn outcome_of_overrun(share: Size, share_left: Size) -> Outcome {
 inline fn Recorder.store(edit self, record: [u8]) {
   proved require @outcome_for(record.size) is :stored
 
-  // Ask first, since the recorder's claims don't hold between the count and the push.
-  stored_before = @stored()
+  // This can't call `stored()`, since the recorder's claims don't hold between the count and the
+  // push. Calling it first, and adding one, would cost an instruction for each record.
   count_one(edit @offered)
-  @ring.push(record, stored_before + 1)
+  @ring.push(record, @offered - @refused)
   if @phase is :triggered {
     @share_left -= record_overhead + record.size
     count_one(edit @stored_after_trigger)
