@@ -22,12 +22,18 @@ pub type Save {
   claim @size == @contents.encoding().size and @size <= header_size + (1 << 32) + checksum_size
   claim @checksum == crc.crc32_of(0, @contents.encoding()[..min(@taken, @size - checksum_size)])
   claim @bookmark.remaining <= @header.held
-  claim @record_at
-    == header_size + space_for(@contents.records[..@header.held - @bookmark.remaining])
-  claim @record_at <= max(@taken, header_size)
-  claim if @contents.records.get(@header.held - @bookmark.remaining) is some(record) {
-    @taken < @record_at + record_overhead + record.size
-  }
+  claim is_next_record(@contents, @header.held - @bookmark.remaining, @record_at, @taken)
+
+// Record `number` starts at `record_at`, and is the first that isn't all within `taken` bytes.
+spec fn is_next_record(contents: Contents, number: Int, record_at: Int, taken: Int) -> Bool {
+  require 0 <= number <= contents.records.size
+
+  record_at == header_size + space_for(contents.records[..number])
+    and record_at <= max(taken, header_size)
+    and if contents.records.get(number) is some(record) {
+      taken < record_at + record_overhead + record.size
+    }
+}
 
 pub spec fn Save.untaken(self) -> [u8] { @contents.encoding()[@taken..] }
 
@@ -64,49 +70,115 @@ pub fn Save.fill<sector_size>(edit self, ring: Ring<sector_size>, edit piece: [u
   claim @untaken() == (old self).untaken()[piece.size..]
   claim Reader.next.calls.size <= piece.size / record_overhead + 2
 
-  spec records = @contents.records
-  spec log = @contents.encoding()
+  @write_header(edit piece)
+  (bookmark, record_at) = @write_records(ring, edit piece)
+  @checksum = @write_checksum(edit piece)
+  @bookmark = bookmark
+  @record_at = record_at
+  @taken += piece.size
+}
+
+// The next piece matches the log, as far as the log's byte `end`.
+spec fn Save.is_right_up_to(self, piece: [u8], end: Int) -> Bool {
+  require piece.size <= @size - @taken
+
+  every i in 0..min(piece.size, end - @taken) { piece[i] == @contents.encoding()[@taken + i] }
+}
+
+// Each of the next three writes whatever falls in the next piece of its own part of the log. They
+// leave it to `fill` to move the save on, since its claims only hold between pieces.
+fn Save.write_header(self, edit piece: [u8]) {
+  proved require piece.size <= @remaining()
+  claim @is_right_up_to(piece, header_size)
+
   proof log_format.parts_of_encoding(@contents)
   if @taken < header_size { copy_overlap(edit piece, @taken, @header.encode(), 0) }
+}
 
+// Returns what `bookmark` and `record_at` should be after this piece.
+fn Save.write_records<sector_size>(
+  self,
+  ring: Ring<sector_size>,
+  edit piece: [u8],
+) -> (Bookmark, Size) {
+  proved require piece.size <= @remaining(), @is_of(ring), @is_right_up_to(piece, header_size)
+  claim @is_right_up_to(piece, @size - checksum_size)
+  claim ring.has_place(result.0) and result.0.remaining <= @header.held
+  claim is_next_record(@contents, @header.held - result.0.remaining, result.1, @taken + piece.size)
+  claim Reader.next.calls.size <= piece.size / record_overhead + 2
+
+  spec records = @contents.records
   end = @taken + piece.size
-  var reader = ring.reader_at(@bookmark)
+  var bookmark = @bookmark, record_at = @record_at, reader = ring.reader_at(@bookmark)
   while reader.next() is some((front, back)) {
-    invariant ring.has_place(@bookmark) and identical(reader, ring.reader_at(@bookmark))
+    invariant ring.has_place(bookmark) and identical(reader, ring.reader_at(bookmark))
     invariant Reader.next.calls.size == 0
-      or @taken + (Reader.next.calls.size - 1) * record_overhead < @record_at <= end
+      or @taken + (Reader.next.calls.size - 1) * record_overhead < record_at <= end
+    invariant record_at == header_size + space_for(records[..records.size - bookmark.remaining])
+    invariant @is_right_up_to(piece, record_at)
 
-    // The piece is right as far as the bookmark's record.
-    invariant @record_at == header_size + space_for(records[..records.size - @bookmark.remaining])
-    invariant every i in 0..min(piece.size, @record_at - @taken) { piece[i] == log[@taken + i] }
-
-    spec number = records.size - @bookmark.remaining
+    spec number = records.size - bookmark.remaining
     prove front + back == records[number]
     proof log_format.record_in_encoding(@contents, number)
-    front_at = @record_at + record_overhead
-    back_at = front_at + front.size
-    copy_overlap(edit piece, @taken, u32(front.size + back.size).le_bytes(), @record_at)
-    copy_overlap(edit piece, @taken, front, front_at)
-    copy_overlap(edit piece, @taken, back, back_at)
-    prove every i in 0..min(piece.size, back_at + back.size - @taken) {
-      piece[i] == log[@taken + i]
-    }
+    record_end = write_record(edit piece, @taken, front, back, record_at)
+    prove @is_right_up_to(piece, record_end)
+    if record_end > end { break }
 
-    if back_at + back.size > end { break }
-
-    @record_at = back_at + back.size
-    @bookmark = reader.bookmark()
+    record_at = record_end
+    bookmark = reader.bookmark()
   }
 
+  (bookmark, record_at)
+}
+
+// Returns what `checksum` should be after this piece, which already has its header and records.
+fn Save.write_checksum(self, edit piece: [u8]) -> u32 {
+  proved require piece.size <= @remaining(), @is_right_up_to(piece, @size - checksum_size)
+  spec log = @contents.encoding()
+  claim @is_right_up_to(piece, @size)
+  claim result == crc.crc32_of(0, log[..min(@taken + piece.size, @size - checksum_size)])
+
+  proof log_format.parts_of_encoding(@contents)
   checksum_at = @size - checksum_size
+  var checksum = @checksum
   if @taken < checksum_at {
+    checked = piece.first_items(checksum_at - @taken)
+
     // Carrying a checksum on gives that of all the bytes so far.
-    proof crc.crc32_of_concatenation(0, log[..@taken], piece.first_items(checksum_at - @taken))
-    @checksum = crc.crc32(@checksum, piece.first_items(checksum_at - @taken))
+    proof crc.crc32_of_concatenation(0, log[..@taken], checked)
+    checksum = crc.crc32(checksum, checked)
   }
 
-  copy_overlap(edit piece, @taken, @checksum.le_bytes(), checksum_at)
-  @taken = end
+  if @taken + piece.size > checksum_at {
+    copy_overlap(edit piece, @taken, checksum.le_bytes(), checksum_at)
+  }
+
+  checksum
+}
+
+// Copies as much of a record and its size as falls in `piece`. Returns where it ends in the log.
+fn write_record(
+  edit piece: [u8],
+  piece_at: Size,
+  front: [u8],
+  back: [u8],
+  record_at: Size,
+) -> Size {
+  proved require record_at + record_overhead + front.size + back.size <= header_size + (1 << 32)
+  proved require record_at >= header_size
+
+  front_at = record_at + record_overhead
+  back_at = front_at + front.size
+  size = u32(front.size + back.size)
+
+  // The two tests are only for speed, since `copy_overlap` would find nothing to copy.
+  if piece_at < front_at {
+    copy_overlap(edit piece, piece_at, size.le_bytes(), record_at)
+  }
+
+  copy_overlap(edit piece, piece_at, front, front_at)
+  if not back.is_empty() { copy_overlap(edit piece, piece_at, back, back_at) }
+  back_at + back.size
 }
 
 // Copies as much of `part` as falls in `piece`, given where each of them starts in the log.
