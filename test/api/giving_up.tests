@@ -1,6 +1,6 @@
 import flightrec { Counts, SavedLog }
-import /test_support/helpers { lines_of, save_whole, take_piece }
-import /test_support/samples { from_hex, stop_log, stopped }
+import ../../test_support/helpers { lines_of, save_whole, take_piece }
+import ../../test_support/samples { from_hex, stop_log, stopped }
 
 test "giving up ends a save, and leaves the stop to be saved again" {
   var recorder = stopped()

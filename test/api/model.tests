@@ -3,7 +3,7 @@
 import crc
 import flightrec { Counts, Outcome, Percent, Phase, Recorder, SavedLog }
 import random
-import /test_support/helpers { save_whole, take_piece }
+import ../../test_support/helpers { save_whole, take_piece }
 
 // `before_end` is how much of the record comes before the end of the ring cuts it.
 type Entry { bytes: List<u8>, before_end: Int, is_after_trigger: Bool }

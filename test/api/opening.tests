@@ -1,7 +1,7 @@
 import crc
 import flightrec { BadLog, Counts, Recorder, SavedLog }
-import /test_support/helpers { lines_of, save_whole }
-import /test_support/samples { from_hex, stop_log }
+import ../../test_support/helpers { lines_of, save_whole }
+import ../../test_support/samples { from_hex, stop_log }
 
 fn refusal(bytes: [u8]) -> BadLog? {
   _ = SavedLog.open(bytes) catch reason { return reason }

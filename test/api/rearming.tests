@@ -1,6 +1,6 @@
 import flightrec { Counts, Recorder }
-import /test_support/helpers { lines_of, save_whole, take_piece }
-import /test_support/samples { from_hex, stop_log, stopped }
+import ../../test_support/helpers { lines_of, save_whole, take_piece }
+import ../../test_support/samples { from_hex, stop_log, stopped }
 
 test "only a frozen recorder is rearmed, and it's then like a new one" {
   var recorder = Recorder.new(24, percent_after: 50)

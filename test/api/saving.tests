@@ -1,6 +1,6 @@
 import flightrec { Counts, Recorder }
-import /test_support/helpers { save_whole, take_piece }
-import /test_support/samples { from_hex, stop_log, stopped }
+import ../../test_support/helpers { save_whole, take_piece }
+import ../../test_support/samples { from_hex, stop_log, stopped }
 
 test "only a frozen recorder begins a save" {
   var recorder = Recorder.new(24, percent_after: 50)
