@@ -16,8 +16,8 @@ recording by itself, from its start.
 6. `:too_late` always means that the ring is frozen. Once it is, later writes and triggers can't
    disturb its contents, and only `rearm` thaws it.
 7. `was_triggered` is true exactly when some call of `trigger` has returned true.
-8. Only a frozen recorder can begin a save. One that's taken to its end opens as exactly the log that
-   the recorder held when it began, whatever the pieces' sizes and the calls between them.
+8. Only a frozen recorder can begin a save. One that's taken to its end opens as exactly the log
+   that the recorder held when it began, whatever the pieces' sizes and the calls between them.
 9. Giving up returns true just when a save is under way, and ends that save, so the program can then
    save again or rearm. The pieces already taken never open as a log. With no save under way, it
    changes nothing.
@@ -37,8 +37,8 @@ recording by itself, from its start.
 16. The package touches no files, and the demo never replaces one.
 17. The demo's `show` marks a stop exactly once in a log that was triggered, and never in another.
 18. `show` never shows printable text as a reading. A record that's printable from its first byte to
-    its last is always shown whole, as an unknown record's text. That goes for the ride's own records
-    too, but none is all printable in a ride's first 621 days.
+    its last is always shown whole, as an unknown record's text. That goes for the ride's own
+    records too, but none is all printable in a ride's first 621 days.
 
 ## Other rules
 

@@ -1,33 +1,186 @@
 # flightrec
 
-A flight recorder for a roller coaster's control program, as a Stet package. It keeps the newest
-records in one fixed ring of bytes, counts what it loses, and freezes soon after a trigger, so that
-engineers can see what happened just before and just after an emergency stop.
+This Stet package is a flight recorder for a roller coaster's control program. The program feeds it
+records of any length, from wheel speeds to fault reports, and it keeps the newest in one fixed ring
+of bytes and counts those that it loses. At an emergency stop the program triggers it. It then
+records a little longer and freezes, so that engineers can see what happened just before and just
+after the stop.
 
-Add it to a program with `stet add PATH/TO/THIS/FOLDER coaster/flightrec`, and then:
+## A whole example
+
+This program records a stop, saves its log, opens that log and prints it. To run it, make a project
+with `stet new . tool empty`, and add the package with
+`stet add PATH/TO/THIS/FOLDER coaster/flightrec`. Put the program in src/main.stet, and type
+`stet run`.
 
 ```stet
-import coaster/flightrec { Recorder }
+import coaster/flightrec { Recorder, SavedLog }
 
 fn main() {
-  // A ring of 4 MiB, of which a quarter may be filled after the trigger.
-  var recorder = Recorder.new(4 << 20, percent_after: 25)
+  // A real ring would be a few megabytes. Half of this one may be filled after the trigger.
+  var recorder = Recorder.new(100, percent_after: 50)
 
-  _ = recorder.append("wheels at 104 km/h")
+  // Record a stop.
+  for speed in [98, 101, 104, 83] { _ = recorder.append("wheels at {speed} km/h") }
   _ = recorder.trigger()
   _ = recorder.append("FAULT: bearing seized")
-  recorder.freeze()  // The ride has gone quiet, so don't wait for the share to fill.
+  _ = recorder.append("train at rest")
+  recorder.freeze()  // The ride has gone quiet, so don't wait for that half to fill.
 
-  for record in recorder.records() {
+  // Save its log. A real program would write one piece to a file on each turn of its loop.
+  var buffer = [u8(0); 64], saved = List<u8>()
+  if not recorder.begin_save() { panic("only a frozen recorder can be saved") }
+  while recorder.save_remaining() > 0 {
+    size = recorder.save_piece(edit buffer)
+    saved.extend(buffer[..size])
+  }
+
+  // Open the log and print it, as any other program could.
+  log = SavedLog.open(saved)
+  for record in log.records() {
     side = if record.is_after_trigger { "after" } else { "before" }
     Console.print("{side}: {record.bytes().utf8_lossy()}")
   }
 
-  Console.print("{recorder.counts().overwritten} overwritten")
+  counts = log.counts()
+  Console.print("{counts.offered} offered, {counts.held} held, {counts.overwritten} overwritten")
 }
 ```
 
-demo/ records a simulated ride until a wheel bearing seizes, and prints the log:
+The two oldest readings were overwritten to make room, so it prints this:
+
+```text
+before: wheels at 104 km/h
+before: wheels at 83 km/h
+after: FAULT: bearing seized
+after: train at rest
+6 offered, 4 held, 2 overwritten
+```
+
+## What you can rely on
+
+These promises are proved, for every size of ring and record:
+
+- The records that survive read back whole, in order and exactly as written. Only the oldest are
+  overwritten, and every record offered is counted as held, overwritten or refused.
+- After a trigger, recording uses no more than the share of the ring that you chose. Once the ring
+  is frozen, only rearming changes its records.
+- A save that's taken to its end opens as exactly the log from when it began. A log that's been cut
+  short or has one byte changed never opens.
+- A rearmed recorder shows nothing of the recording before.
+- Appending, saving and rearming allocate nothing. No call panics, unless `new` is given a number
+  that's out of range, memory runs out, or `append` is offered its 2^63rd record.
+
+No speed is proved. Where `parts()` divides a record is only tested, and so is the demo.
+[What's proved](#whats-proved) and [What's only tested](#whats-only-tested) give the exact terms.
+
+## Recording
+
+`Recorder.new(capacity, percent_after)` allocates a ring of 4 bytes to 4 GiB. `percent_after`, from
+0 to 100, sets its *share*, which is how much of it may be filled after a trigger. `new` panics if
+either is out of range, so check a number from outside with `Capacity.of(n)` or `Percent.of(n)`,
+which return none instead.
+
+`append(bytes)` copies a record in, and pushes out as many of the oldest as it needs room for. A
+record takes up its own size plus 4 bytes, in both the ring and the share, and nothing is wasted at
+the ring's end. The call returns one of three outcomes:
+
+- `:stored` means that the record is in the ring.
+- `:too_large` means that it's over `max_record_size()`, whatever the phase, or that it's too long
+  for the share as described below. It's only counted, as refused. It uses none of the share, pushes
+  nothing out and leaves no mark in the log where it would have been.
+- `:too_late` means that the ring is frozen. Any record that isn't too large for the ring then gets
+  this answer, however much of the share is unused, and is still counted as offered and refused.
+
+A recorder begins in the phase `:armed`, and `trigger()` makes it `:triggered`. Only a recording's
+first trigger counts, and a later one, or one after a freeze, returns false. The records before the
+trigger are the *lead-up*, and those after it are the *run-on*. The ring becomes `:frozen` when the
+share has under 4 bytes left, or at once when you call `freeze()`. Until then, a record that fits in
+the ring but not in what's left of the share is refused:
+
+- If more than half of the share is unused, it's `:too_large`, and recording goes on.
+- If half or less is unused, it's `:too_late`, and the ring freezes.
+
+### Limits
+
+- **A long report can be lost.** One that's too large for the whole ring is only counted, in any
+  phase, and never freezes it. After a trigger it also has to fit in what's left of the share, so
+  make the share much larger than your longest report.
+- **The run-on gets its whole share, even if that costs all of the lead-up.** That can happen if the
+  share is 100%, or if the last record before the trigger doesn't fit in the rest of the ring. So
+  leave the rest much larger than your longest report too.
+- **The recorder has no clock.** If the ride goes quiet after a trigger, or offers only records that
+  are skipped as `:too_large`, the ring doesn't freeze until your program calls `freeze`.
+
+## Reading
+
+You can read a recorder in any phase, and its fields cost nothing to read.
+
+| Call or field | What it gives |
+|-|-|
+| `records()` | It iterates over what's held, oldest first. A record has `size()`, `is_after_trigger`, `bytes()` for a copy, and `parts()` for two slices of the ring itself. |
+| `counts()` | It returns `offered`, `held`, `overwritten` and `refused`. The first and the last are also fields. |
+| `phase` | It's `:armed`, `:triggered` or `:frozen`. |
+| `was_triggered` | It's true once a call of `trigger` has returned true in this recording. So it tells an emergency stop from a ring that was only frozen by hand, even if nothing was stored afterwards. |
+| `share`, `share_left` | They're the whole share and its unused part, in bytes. Freezing doesn't clear `share_left`. |
+
+## Saving a log
+
+A frozen recorder gives out its log in pieces, so that the control loop can take one on each turn.
+The package touches no files, so where the pieces go is up to you.
+
+- `begin_save()` begins a save, or starts it over. It returns false, and changes nothing, unless the
+  ring is frozen.
+- `save_piece(edit buffer)` fills a buffer of any size with the next bytes, and returns how many.
+  Only the last piece may be short, and it leaves the rest of the buffer as it was.
+- `save_remaining()` returns how many bytes remain.
+
+A save is *under way* from when it begins until its last byte has been taken or it's given up. At
+any other time, `save_piece` and `save_remaining` return 0. You may make other calls between the
+pieces, and the saved counts are those from when the save began.
+
+### Giving up a save
+
+If you can't finish a save, as when the disk is full, call `give_up_save()`. It ends the save and
+returns true. The recorder stays frozen, with its records and counts, so you can save again from the
+start, or rearm. What you'd already taken is cut short, and won't open. With no save under way, the
+call returns false and changes nothing.
+
+## Opening a log
+
+`SavedLog.open(bytes)` reads a log back in any program, or fails with a `BadLog`, whose reasons are
+under [The format of a log](#the-format-of-a-log). The log has `records()`, `counts()`, `capacity`,
+`share`, `share_left` and `was_triggered`, and can only be read. It keeps the list of bytes that
+it's given, or a copy if you still use them, and needs no other memory.
+
+Its records and counts are a `Record` and a `Counts`, like a recorder's, so the same code prints
+both. To take either's `records()`, ask for an `Iterator of Record`.
+
+## Rearming
+
+When the ride reopens, call `rearm()` to begin another recording in the same ring. It returns true,
+and the recorder is then like a new one of the same capacity and share. It's `:armed` and holds no
+records, its four counts are 0, `was_triggered` is false and the whole share is unused. You can do
+this any number of times. The old bytes aren't wiped from memory, but no call gives them back.
+
+```stet
+if recorder.rearm() {
+  _ = recorder.append("gates open")
+}
+```
+
+`rearm` returns false, and changes nothing, in just two cases:
+
+- The recorder is still `:armed` or `:triggered`.
+- A save is under way, so the rest of its log is still in the ring. Finish it or give it up first.
+
+**Otherwise it discards the recording, whether or not that was read or saved.** A program may read a
+stop without saving it, so the recorder can't tell whether you're done with one. A `rearm` between
+the freeze and `begin_save`, or after giving up a save, returns true, and the records are gone.
+
+## The demo
+
+The program in demo/ records a simulated ride until a wheel bearing seizes, and prints the log:
 
     stet build demo/main.stet -o tmp/demo && tmp/demo
 
@@ -39,85 +192,6 @@ A record that's printable text from its first byte to its last is always shown w
 record's text. Any other is shown as the ride's if it has the ride's shape, and otherwise in hex.
 That leaves a limit: another program's record that isn't all printable, and has the ride's shape, is
 still shown as the ride's. A tab or a line ending is enough to make a text not printable.
-
-## Calls
-
-| Call | What it does |
-|-|-|
-| `Recorder.new(capacity, percent_after)` | Allocates a ring of 4 bytes to 4 GiB. `percent_after`, from 0 to 100, is the share of it that may be filled after a trigger. |
-| `append(bytes)` | Copies a record in, pushing out the oldest as needed. Returns `:stored`, `:too_large` (over `max_record_size()`, or too long for the share as below) or `:too_late` (the ring is frozen). |
-| `trigger()` | Starts the run-on. Only a recording's first trigger counts, and any other returns false. |
-| `freeze()` | Freezes the ring now. |
-| `rearm()` | Discards a frozen recording, whether or not it was read or saved, and begins another in the same ring. Returns false, and changes nothing, if the ring isn't frozen or a save is under way. |
-| `records()` | Iterates over what's held, oldest first. A record has `size()`, `is_after_trigger`, `bytes()` for a copy, and `parts()` for two slices of the ring itself. |
-| `counts()` | Returns `offered`, `held`, `overwritten` and `refused`. |
-| `was_triggered` | A field that's true once a call of `trigger` has returned true in this recording, and can be read in any phase at no cost. It tells an emergency stop from a ring that was only frozen by hand, even if nothing was stored afterwards. |
-| `phase`, `share`, `share_left`, `offered`, `refused` | Fields that can be read at no cost. The phase is `:armed`, `:triggered` or `:frozen`. `share` is the whole share in bytes. `share_left` is its unused bytes, and freezing doesn't clear it. |
-| `begin_save()` | Begins a save of the log, or starts it over. Returns false, and changes nothing, unless the ring is frozen. |
-| `save_piece(edit buffer)` | Fills a buffer of any size with the save's next bytes, and returns how many. Only the last piece may be short. It's 0 with no save under way. |
-| `save_remaining()` | Returns how many bytes of the save remain, or 0 with none under way. |
-| `give_up_save()` | Ends a save without taking the rest of it. The recorder stays frozen, with its records and counts. Returns false, and changes nothing, if no save is under way. |
-| `SavedLog.open(bytes)` | Opens a saved log, or fails with a `BadLog`. The log has `records()`, `counts()`, `capacity`, `share`, `share_left` and `was_triggered`, and can only be read. |
-
-A record takes up its own size plus 4 bytes, in both the ring and the share, and nothing is wasted
-at the ring's end. After a trigger, the ring freezes when the share has under 4 bytes left. Until
-then, a record that fits in the ring but not in what's left of the share is refused:
-
-- If more than half of the share is unused, it's `:too_large`, and recording goes on.
-- If half or less is unused, it's `:too_late`, and the ring freezes.
-
-A `:too_large` record is only counted. It uses none of the share, pushes nothing out and leaves no
-mark in the log where it would have been.
-
-## Saving a log
-
-A frozen recorder gives out its log in pieces, so that the control loop can take one on each turn.
-Any other call may come between them, and the saved counts are those from when the save began. The
-package touches no files, so where the pieces go is up to you:
-
-```stet
-var buffer = [u8(0); 4096]
-if recorder.begin_save() {
-  while recorder.save_remaining() > 0 {
-    size = recorder.save_piece(edit buffer)
-    file.add(buffer[..size])
-  }
-}
-```
-
-If you can't finish a save, as when the disk is full, call `give_up_save()`. Until then the save is
-still under way, so the recorder can't be rearmed for the next stop. Afterwards no bytes remain, and
-you can save again from the start, or rearm. What you'd already taken is cut short, and won't open.
-
-`SavedLog.open(bytes)` reads a log back, in any program. Its records and counts are a `Record` and a
-`Counts`, like a recorder's, so the same code prints both. To take either's `records()`, ask for an
-`Iterator of Record`. The log keeps the list of bytes that it's given, or a copy if you still use
-them, and needs no other memory.
-
-## Rearming
-
-When the ride reopens, rearm the recorder that you have. That allocates nothing, and fits in one turn
-of the control loop. It discards the old recording, so read or save that first:
-
-```stet
-if recorder.rearm() {
-  _ = recorder.append("gates open")
-}
-```
-
-The recorder is then like a new one of the same capacity and share. It's `:armed` and holds no
-records, its four counts are 0, `was_triggered` is false and the whole share is unused. You can do
-this any number of times. The old bytes aren't wiped from memory, but no call gives them back.
-
-`rearm` is refused only while recording or saving. It returns false and changes nothing:
-
-- while the recorder is `:armed` or `:triggered`;
-- while a save is under way, since the rest of its log is still in the ring. Try again once
-  `save_remaining()` is 0, or call `give_up_save()` first.
-
-**Otherwise it discards the recording, whether or not that was read or saved.** A program may read a
-stop without saving it, so the recorder can't tell whether you're done with one. A `rearm` between
-the freeze and `begin_save`, or after giving up a save, returns true, and the records are gone.
 
 ## The format of a log
 
@@ -155,17 +229,6 @@ A log is impossible just where:
 
 The checksum catches accidents. It can't show that nobody has edited a log on purpose.
 
-## Limits
-
-- **A long report can be lost.** One that's too large for the whole ring is only counted, in any
-  phase, and never freezes it. After a trigger it also has to fit in what's left of the share, so
-  make the share much larger than your longest report.
-- **The run-on gets its whole share, even if that costs all of the lead-up.** That can happen if the
-  share is 100%, or if the last record before the trigger doesn't fit in the rest of the ring. So
-  leave the rest much larger than your longest report too.
-- **The recorder has no clock.** If the ride goes quiet after a trigger, or offers only records that
-  are skipped as `:too_large`, the ring doesn't freeze until your program calls `freeze`.
-
 ## Speed
 
 A ride's day is 50 million records through 4 MiB, most of 8 to 32 bytes and some of up to 4,000,
@@ -193,6 +256,8 @@ To time your own machine on ten such days, on some very different loads, on savi
 
 These hold for every size of ring and record, and any order of calls.
 
+### Recording
+
 Within one recording, which begins with `new` or with a `rearm` that returns true:
 
 - `records()` gives the records that `append` called `:stored`: whole, in order and exactly as
@@ -218,16 +283,7 @@ Within one recording, which begins with `new` or with a `rearm` that returns tru
 - Once the ring is frozen, no call but `rearm` thaws it, or changes its records or their marks.
   Records that are offered to it are still counted, as refused.
 
-Rearming:
-
-- `rearm` returns true exactly when the ring is frozen with no save under way, and otherwise changes
-  nothing.
-- A rearmed recorder answers every later call just as a new one of the same capacity and share would.
-  That covers the calls' results, a save's pieces, the records, their marks, the counts and the
-  fields, but not where `parts()` divides a record.
-- After a rearm, only records that were offered since are read back or counted.
-
-Saving and opening:
+### Saving, giving up and opening
 
 - A save begins exactly when the ring is frozen, and saving never changes the records, counts or
   phase. Each piece fills the buffer unless fewer bytes remain, and leaves the rest of it alone.
@@ -235,53 +291,78 @@ Saving and opening:
   recorder held when it began, with the same records, marks, counts, `capacity`, `share`,
   `share_left` and `was_triggered`. The pieces may have any sizes, and any call may come between
   them except `begin_save`, which starts the save over, and `give_up_save`.
-- `give_up_save` returns true exactly when a save is under way, and then leaves no bytes to take.
-  Otherwise it changes nothing. It never changes the records, counts or phase, so a new save gives
-  the whole log, and a frozen recorder can then be rearmed and record the next stop.
+- `give_up_save` does just what [Giving up a save](#giving-up-a-save) says, and leaves no bytes to
+  take. A new save then gives the whole log, or the recorder can be rearmed and record the next
+  stop.
 - The pieces that were taken from a save that's given up, joined together, never open as a log.
 - Bytes open exactly when they're a possible log in that format, and any others are refused for the
   reason given above. A log that's been cut short or has one byte changed never opens.
 
-Work, memory and panics (no limit on time is proved):
+### Rearming
+
+- `rearm` is refused in just the two cases above, and then changes nothing.
+- A rearmed recorder answers every later call just as a new one of the same capacity and share
+  would. That covers the calls' results, a save's pieces, the records, their marks, the counts and
+  the fields, but not where `parts()` divides a record.
+- After a rearm, only records that were offered since are read back or counted.
+
+### Work, memory and panics
+
+No limit on time is proved.
 
 - To find the oldest record, `counts()`, `records()` and `begin_save()` read at most 8,192 records'
   sizes, each within 32 KiB of where the next record will go.
 - `save_piece` never repeats that search, and visits at most one record for every 4 bytes of its
   buffer, and two more. Opening visits at most one record for every 2 bytes given.
 - `give_up_save` doesn't walk the records, or write out the rest of the log.
-- Of the calls above, only `new` and `bytes()` allocate, apart from any copy that's made to pass
-  `open` its bytes.
+- Of the package's own calls, only `new` and `bytes()` allocate, apart from any copy that's made to
+  pass `open` its bytes.
 - Every call ends, and so does each step through the records. None panics, unless `new` is given a
   capacity or a percentage that's out of range, memory runs out, or `append` is offered its 2^63rd
   record.
 
-The claims are in flightrec.stet and opening.stet. history.stet and log_format.stet define the words
-that they use, so read those too. proved.stet follows whole rides and saves through the public
-calls. The proofs assume that nothing outside Stet changes the recorder's memory, and that Stet's
-own CRC-32 keeps its claims.
+### Where the proofs are
+
+The claims are in flightrec.stet and the parts that it names. history.stet and log_format.stet
+define the words that they use, so read those too. proved.stet follows whole rides and saves through
+the public calls. The proofs assume that nothing outside Stet changes the recorder's memory, and
+that Stet's own CRC-32 keeps its claims.
 
 ## What's only tested
 
-- Where `parts()` divides a record, and that the second part is empty unless the end of the ring
-  cuts it. So it's only tested that a rearmed recorder divides its records where a new one would.
-- That rearming a ring of 256 MiB takes under a millisecond, with or without giving up a save first,
-  as the quickest of five tries.
-- The demo's ride, its record format, its printed log, its `save` and `show`, and its exit codes.
-  So it's only tested that `show` marks a stop exactly when there was one, and never shows printable
-  text as a reading.
+- It's only tested where `parts()` divides a record, that the second part is empty unless the end of
+  the ring cuts it, and that a rearmed recorder divides its records where a new one would.
+- It's only tested that rearming a ring of 256 MiB takes under a millisecond, with or without giving
+  up a save first, as the quickest of five tries.
+- The demo's ride, its record format, its printed log, its `save` and `show`, and its exit codes are
+  only tested. So it isn't proved that `show` marks a stop exactly when there was one, or that it
+  never shows printable text as a reading.
 
 The tests also try the proved rules on running code. They compare the recorder with a plain list,
 try every position of the wrap in small rings, and read back every size up to 100,000 bytes and some
 of 16 MiB or more. They check the counts throughout a run of 50 million records, and every byte that
 survives it. They compare saved logs with known bytes, and open damaged and forged ones. They make
 several recordings in one ring, of up to 256 MiB.
-slow/largest.stet, which the gate doesn't run, tries the largest ring, record and log, and rearms it.
+slow/largest.stet, which the gate doesn't run, tries the largest ring, record and log, and rearms
+it.
 
 The times and the memory under Speed are only measured by hand, so nothing fails if appending,
 saving, opening or rearming gets a few times slower.
 
-`new` checks at run time that its arguments are in range, and panics if they aren't. For numbers
-from outside, `Capacity.of(n)` and `Percent.of(n)` return none instead.
-
 Stet won't release a program that says `must not panic` and calls `records()`, since it doesn't use
 the package's claims to prove that line. `must only panic explicitly` works.
+
+## Working on the package
+
+`stet prove --thorough` proves the claims, and `stet test --thorough --scripts` runs the tests.
+
+| Where | What's there |
+|-|-|
+| flightrec.stet | It has the recorder, its rules and the calls that record. The other calls are in its parts: record.stet, reading.stet, saving.stet, opening.stet and rearming.stet. |
+| ring.stet, copying.stet | They keep the records in the ring. |
+| log_format.stet, log_writer.stet | They define a log's bytes, and write them in pieces. |
+| framing.stet | It has the 4 bytes that a record takes up in both the ring and a log. |
+| proofs/ | It has the lemmas. |
+| test/api/ | Its tests see only what a user does, and include the plain model. A module's own tests are beside it. |
+| test/, slow/ | Their scripts run built programs, mostly at full size. |
+| test_support/ | It has the helpers that tests and scripts share. |
