@@ -91,7 +91,6 @@ fn Save.write_header(self, edit piece: [u8]) {
   proved require piece.size <= @remaining()
   claim @is_right_up_to(piece, header_size)
 
-  proof log_format.parts_of_encoding(@contents)
   if @taken < header_size { copy_overlap(edit piece, @taken, @header.encode(), 0) }
 }
 
@@ -115,13 +114,15 @@ fn Save.write_records<sector_size>(
     invariant Reader.next.calls.size == 0
       or @taken + (Reader.next.calls.size - 1) * record_overhead < record_at <= end
     invariant record_at == header_size + space_for(records[..records.size - bookmark.remaining])
+
+    // The piece is right as far as the bookmark's record.
     invariant @is_right_up_to(piece, record_at)
 
     spec number = records.size - bookmark.remaining
-    prove front + back == records[number]
+    prove front + back == records[number]  // The ring gives the record that the log has next.
     proof log_format.record_in_encoding(@contents, number)
     record_end = write_record(edit piece, @taken, front, back, record_at)
-    prove @is_right_up_to(piece, record_end)
+    prove @is_right_up_to(piece, record_end)  // So the piece is now right one record further.
     if record_end > end { break }
 
     record_at = record_end
@@ -138,7 +139,6 @@ fn Save.write_checksum(self, edit piece: [u8]) -> u32 {
   claim @is_right_up_to(piece, @size)
   claim result == crc.crc32_of(0, log[..min(@taken + piece.size, @size - checksum_size)])
 
-  proof log_format.parts_of_encoding(@contents)
   checksum_at = @size - checksum_size
   var checksum = @checksum
   if @taken < checksum_at {
