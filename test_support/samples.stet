@@ -2,7 +2,10 @@
 import codec
 import flightrec { Recorder }
 
+// Reads bytes that are written as two digits each, with space between them.
 pub fn from_hex(text: Str) -> List<u8> {
+  require text.words().all(word => word.size == 2 and word.parse_digits(16) is not none)
+
   codec.from_hex(text.words().list().join("")) else panic("that isn't hex")
 }
 
